@@ -1,0 +1,38 @@
+import natural
+import ./helpers { expect_ascending }
+
+test "numbers sort by value" {
+  expect_ascending(["page1", "page2", "page9", "page10", "page11", "page100"])
+  expect_ascending(["1-9", "1-10", "2-1", "10-0"])
+}
+
+test "a number can be of any length" {
+  expect_ascending(["9", "18446744073709551615", "18446744073709551616", "100000000000000000000"])
+
+  nines = "9".repeat(5000)
+  expect_ascending(["x{nines}", "x1{nines}8", "x1{nines}9", "x2{nines}0", "x10{nines}0"])
+}
+
+test "signs and decimal points are ordinary text" {
+  expect_ascending(["+5", "-1", "-2", "-10", "0"])
+  expect_ascending(["1.5", "1.9", "1.10", "1.25"])
+}
+
+test "numbers fall where ASCII has its digits" {
+  expect_ascending(["a", "a\0", "a 9", "a.txt", "a/", "a0", "a99", "a:", "a_", "aa", "aé"])
+}
+
+test "digits beyond ASCII are ordinary text" { expect_ascending(["99", "１", "１０", "９"]) }
+
+test "the empty text comes first" { expect_ascending(["", "\0", " ", "0", "a"]) }
+
+test "leading zeros don't outweigh a value, or anything after it" {
+  expect_ascending(["1", "002", "03", "10"])
+  expect_ascending(["v1", "v01a", "v1b", "v001c"])
+}
+
+test "is_before sorts a list" {
+  var names: List<Text> = ["b10", "a", "b9"]
+  names.sort_with((a, b) => natural.is_before(a, b))
+  expect names == ["a", "b9", "b10"]
+}

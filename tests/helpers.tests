@@ -1,0 +1,48 @@
+import natural
+
+// Expects each text to be before all the later ones, and the same as itself.
+pub fn expect_ascending(texts: [Str]) {
+  for i, a in texts {
+    for j, b in texts {
+      expected: natural.Comparison = if i < j { :before } else if i == j { :same } else { :after }
+      expect (a, b, natural.compare(a, b)) == (a, b, expected)
+      expect natural.is_before(a, b) == (i < j)
+    }
+  }
+}
+
+// Random text seldom ties or has long numbers, so tests build theirs from these.
+pub table Fragment | spelling: Str {
+  zero             | "0"
+  zeros            | "000"
+  one              | "1"
+  nine             | "9"
+  beyond_u64       | "18446744073709551616"
+  nul              | "\0"
+  slash            | "/"
+  colon            | ":"
+  underscore       | "_"
+  small_a          | "a"
+  capital_a        | "A"
+  small_e          | "é"
+  capital_e        | "É"
+  wide_one         | "１"
+  last_unicode     | "\u{10ffff}"
+}
+
+pub fn spell(fragments: [Fragment]) -> Text {
+  var text = ""
+  for fragment in fragments { text.add(fragment.spelling) }
+  text
+}
+
+// Every text of up to `max_chars` characters from the alphabet.
+pub fn all_texts(alphabet: Str, max_chars: Int) -> List<Text> {
+  var texts: List<Text> = [""]
+  if max_chars == 0 { return texts }
+  for tail in all_texts(alphabet, max_chars - 1) {
+    for char in alphabet.chars { texts.push("{char}{tail}") }
+  }
+
+  texts
+}
