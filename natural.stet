@@ -2,19 +2,30 @@
 //
 // A text is read as a series of pieces. Each run of ASCII digits is one piece, a whole number of
 // any length, and so is each other character. The first pieces that differ decide the order. If
-// none do, the original bytes decide, so only identical texts are the same.
+// none do, leading zeros decide, and then the original bytes, so only identical texts are the same.
 
 pub module
 
 // Where one text falls in relation to another.
 pub type Comparison = before | same | after
 
+// Where a number with leading zeros falls among other spellings of its value. Zeros only matter
+// between texts whose pieces all tie, and then the first number whose zeros differ decides.
+pub type LeadingZeros =
+  | first    // "007", "07", "7"
+  | last     // "7", "07", "007"
+  | ignored  // The original bytes break the tie.
+
+pub data Options { zeros: LeadingZeros = :first }
+
 // Says where `a` falls in relation to `b`.
-pub fn compare(a: Str, b: Str) -> Comparison {
-  var left = a, right = b
+pub fn compare(a: Str, b: Str, options: Options = Options {}) -> Comparison {
+  var left = a, right = b, by_zeros = Comparison.same
   while not left.is_empty() and not right.is_empty() {
     order = if left[0].is_digit() and right[0].is_digit() {
-      compare_values(take_number(edit left), take_number(edit right))
+      (x, y) = (take_number(edit left), take_number(edit right))
+      by_zeros = by_zeros.then(options.zeros.compare(x.zeros, y.zeros))
+      compare_values(x, y)
     } else {
       compare_ints(take_rank(edit left), take_rank(edit right))
     }
@@ -22,19 +33,22 @@ pub fn compare(a: Str, b: Str) -> Comparison {
     if order != :same { return order }
   }
 
-  compare_ints(left.size, right.size).then(compare_bytes(a, b))
+  compare_ints(left.size, right.size).then(by_zeros).then(compare_bytes(a, b))
 }
 
 // Says whether `a` comes first. This is the test that `sort_with` takes.
-pub fn is_before(a: Str, b: Str) -> Bool { compare(a, b) == :before }
+pub fn is_before(a: Str, b: Str, options: Options = Options {}) -> Bool {
+  compare(a, b, options) == :before
+}
 
 // Uses `next` to break a tie.
 pub fn Comparison.then(self, next: Comparison) -> Comparison {
   if self == :same { next } else { self }
 }
 
-// A run of digits. It's never converted to an integer, so it can be of any length.
-type Number { significant: [u8] }
+// A run of digits. It's never converted to an integer, so it can be of any length. Zero has no
+// significant digits.
+type Number { zeros: Size, significant: [u8] }
 
 const ascii_digits = ascii_set("0123456789")
 
@@ -42,7 +56,7 @@ const ascii_digits = ascii_set("0123456789")
 fn take_number(edit rest: Str) -> Number {
   start = rest.bytes.skip(0, "0")
   end = rest.bytes.skip(start, ascii_digits)
-  number = Number { significant: rest.bytes[start..end] }
+  number = Number { zeros: start, significant: rest.bytes[start..end] }
   rest = rest[end..]
   number
 }
@@ -53,6 +67,15 @@ fn compare_values(a: Number, b: Number) -> Comparison {
   }
 
   compare_bytes(a.significant, b.significant)
+}
+
+// Compares two counts of leading zeros.
+fn LeadingZeros.compare(self, a: Int, b: Int) -> Comparison {
+  match self {
+    :first => compare_ints(b, a)
+    :last => compare_ints(a, b)
+    :ignored => :same
+  }
 }
 
 // A piece's rank is its place among pieces of other kinds. Characters go by code point, and all

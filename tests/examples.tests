@@ -1,4 +1,4 @@
-import natural
+import natural { LeadingZeros, Options }
 import ./helpers { expect_ascending }
 
 test "numbers sort by value" {
@@ -27,8 +27,26 @@ test "digits beyond ASCII are ordinary text" { expect_ascending(["99", "ï¼‘", "ï
 test "the empty text comes first" { expect_ascending(["", "\0", " ", "0", "a"]) }
 
 test "leading zeros don't outweigh a value, or anything after it" {
-  expect_ascending(["1", "002", "03", "10"])
-  expect_ascending(["v1", "v01a", "v1b", "v001c"])
+  options = Options { zeros: each(LeadingZeros.all) }
+  expect_ascending(["1", "002", "03", "10"], options)
+  expect_ascending(["v1", "v01a", "v1b", "v001c"], options)
+}
+
+test "leading zeros come first by default" {
+  expect_ascending(["000", "00", "0", "007", "07", "7", "08"])
+}
+
+test "leading zeros can come last" {
+  expect_ascending(["0", "00", "000", "7", "07", "007", "8"], Options { zeros: :last })
+}
+
+test "ignored zeros leave the tie to the original bytes" {
+  expect_ascending(["0", "00", "000", "007", "07", "7"], Options { zeros: :ignored })
+}
+
+test "the first number whose zeros differ decides" {
+  expect_ascending(["01-001", "01-1", "1-0001", "1-1"], Options { zeros: :first })
+  expect_ascending(["1-1", "1-0001", "01-1", "01-001"], Options { zeros: :last })
 }
 
 test "is_before sorts a list" {

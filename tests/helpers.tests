@@ -1,15 +1,17 @@
-import natural
+import natural { Comparison, LeadingZeros, Options }
 
 // Expects each text to be before all the later ones, and the same as itself.
-pub fn expect_ascending(texts: [Str]) {
+pub fn expect_ascending(texts: [Str], options: Options = Options {}) {
   for i, a in texts {
     for j, b in texts {
-      expected: natural.Comparison = if i < j { :before } else if i == j { :same } else { :after }
-      expect (a, b, natural.compare(a, b)) == (a, b, expected)
-      expect natural.is_before(a, b) == (i < j)
+      expected: Comparison = if i < j { :before } else if i == j { :same } else { :after }
+      expect (a, b, natural.compare(a, b, options)) == (a, b, expected)
+      expect natural.is_before(a, b, options) == (i < j)
     }
   }
 }
+
+pub fn all_options() -> List<Options> { LeadingZeros.all.map(zeros => Options { zeros }) }
 
 // Random text seldom ties or has long numbers, so tests build theirs from these.
 pub table Fragment | spelling: Str {

@@ -1,6 +1,6 @@
 // Checks the package against a slow, plain reading of the rules that shares none of its code.
-import natural { Comparison }
-import ./helpers { Fragment, all_texts, spell }
+import natural { Comparison, Options }
+import ./helpers { Fragment, all_options, all_texts, spell }
 
 type Piece = number(Text) | other(Char)
 
@@ -27,15 +27,33 @@ fn weigh(piece: Piece, width: Int) -> (Int, Text) {
   }
 }
 
-fn model_compare(a: Str, b: Str) -> Comparison {
+fn weigh_zeros(piece: Piece, options: Options) -> Int {
+  :number(digits) = piece else return 0
+  zeros = digits.size - digits.trim_start_chars("0").size
+  match options.zeros {
+    :first => -zeros
+    :last => zeros
+    :ignored => 0
+  }
+}
+
+// Texts sort as these do.
+fn levels(text: Str, width: Int, options: Options) -> (List<(Int, Text)>, List<Int>, Text) {
+  found = pieces(text)
+  (found.map(piece => weigh(piece, width)), found.map(piece => weigh_zeros(piece, options)), text)
+}
+
+fn model_compare(a: Str, b: Str, options: Options) -> Comparison {
   width = max(a.size, b.size)
-  left = (pieces(a).map(piece => weigh(piece, width)), a)
-  right = (pieces(b).map(piece => weigh(piece, width)), b)
+  (left, right) = (levels(a, width, options), levels(b, width, options))
   if left < right { :before } else if left == right { :same } else { :after }
 }
 
 fn expect_as_model(a: Str, b: Str) {
-  expect (a, b, natural.compare(a, b)) == (a, b, model_compare(a, b))
+  for options in all_options() {
+    expected = model_compare(a, b, options)
+    expect (a, b, options, natural.compare(a, b, options)) == (a, b, options, expected)
+  }
 }
 
 test "any two texts compare as in the model" (a: Text, b: Text) { expect_as_model(a, b) }
