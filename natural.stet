@@ -9,6 +9,15 @@ pub module
 // Where one text falls in relation to another.
 pub type Comparison = before | same | after
 
+// How characters are folded before they're compared.
+pub type Folding =
+  | exact  // They aren't, so "Z" is before "a".
+  | ascii  // A to Z count as a to z.
+  // Each character counts as the one that this function returns, as in
+  // `:custom(unicode.fold_char)`. It isn't given ASCII digits, and a digit that it returns is
+  // ordinary text, after every number.
+  | custom(fn(Char) -> Char)
+
 // Where a number with leading zeros falls among other spellings of its value. Zeros only matter
 // between texts whose pieces all tie, and then the first number whose zeros differ decides.
 pub type LeadingZeros =
@@ -16,7 +25,7 @@ pub type LeadingZeros =
   | last     // "7", "07", "007"
   | ignored  // The original bytes break the tie.
 
-pub data Options { zeros: LeadingZeros = :first }
+pub data Options { folding: Folding = :ascii, zeros: LeadingZeros = :first }
 
 // Says where `a` falls in relation to `b`.
 pub fn compare(a: Str, b: Str, options: Options = Options {}) -> Comparison {
@@ -27,7 +36,7 @@ pub fn compare(a: Str, b: Str, options: Options = Options {}) -> Comparison {
       by_zeros = by_zeros.then(options.zeros.compare(x.zeros, y.zeros))
       compare_values(x, y)
     } else {
-      compare_ints(take_rank(edit left), take_rank(edit right))
+      compare_ints(take_rank(edit left, options.folding), take_rank(edit right, options.folding))
     }
 
     if order != :same { return order }
@@ -78,14 +87,25 @@ fn LeadingZeros.compare(self, a: Int, b: Int) -> Comparison {
   }
 }
 
-// A piece's rank is its place among pieces of other kinds. Characters go by code point, and all
-// numbers share one rank, where ASCII has its digits.
+// A piece's rank is its place among pieces of other kinds. Characters go by their folded code
+// point. All numbers share one rank, just below '0', and the characters from there on move up to
+// make room, since a fold may return '0' itself.
 const number_rank = Int('0')
 
 // Removes the first character of `rest`, and returns the rank of the piece that it starts.
-fn take_rank(edit rest: Str) -> Int {
+fn take_rank(edit rest: Str, folding: Folding) -> Int {
   char = rest.next_char() else panic("there's a character left")
-  if char.is_digit() { number_rank } else { Int(char) }
+  if char.is_digit() { return number_rank }
+  point = Int(folding.apply(char))
+  if point < number_rank { point } else { point + 1 }
+}
+
+fn Folding.apply(self, char: Char) -> Char {
+  match self {
+    :exact => char
+    :ascii => char.lower_ascii()
+    :custom(fold) => fold(char)
+  }
 }
 
 fn compare_ints(a: Int, b: Int) -> Comparison {

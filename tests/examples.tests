@@ -1,5 +1,6 @@
 import natural { LeadingZeros, Options }
-import ./helpers { expect_ascending }
+import unicode
+import ./helpers { expect_ascending, unruly_fold }
 
 test "numbers sort by value" {
   expect_ascending(["page1", "page2", "page9", "page10", "page11", "page100"])
@@ -47,6 +48,34 @@ test "ignored zeros leave the tie to the original bytes" {
 test "the first number whose zeros differ decides" {
   expect_ascending(["01-001", "01-1", "1-0001", "1-1"], Options { zeros: :first })
   expect_ascending(["1-1", "1-0001", "01-1", "01-001"], Options { zeros: :last })
+}
+
+test "ASCII case is folded by default, and the original bytes break the tie" {
+  expect_ascending(["_", "A", "a", "a2", "A10", "B", "b", "Z", "É2", "é1"])
+}
+
+test "case can count" {
+  expect_ascending(["A", "A10", "B", "Z", "_", "a", "a2", "b"], Options { folding: :exact })
+}
+
+test "leading zeros decide before case does" {
+  expect_ascending(["A01", "a01", "A1", "a1"], Options { zeros: :first })
+  expect_ascending(["A1", "a1", "A01", "a01"], Options { zeros: :last })
+  expect_ascending(["A01", "A1", "a01", "a1"], Options { zeros: :ignored })
+}
+
+test "a custom fold reaches beyond ASCII" {
+  options = Options { folding: :custom(unicode.fold_char) }
+  expect_ascending(["é1", "É2", "é2", "É10", "том9", "Том10"], options)
+
+  // The Kelvin sign takes three bytes, and folds to a k, which takes one.
+  expect_ascending(["k1", "K2", "k2", "\u{212a}2", "k3", "l"], options)
+}
+
+test "a digit that a fold returns is ordinary text" {
+  expect_ascending(["/", "0", "1１", "11", "999", "a", "１", ":"], Options {
+    folding: :custom(unruly_fold),
+  })
 }
 
 test "is_before sorts a list" {

@@ -1,4 +1,5 @@
-import natural { Comparison, LeadingZeros, Options }
+import natural { Comparison, Folding, LeadingZeros, Options }
+import unicode
 
 // Expects each text to be before all the later ones, and the same as itself.
 pub fn expect_ascending(texts: [Str], options: Options = Options {}) {
@@ -11,7 +12,24 @@ pub fn expect_ascending(texts: [Str], options: Options = Options {}) {
   }
 }
 
-pub fn all_options() -> List<Options> { LeadingZeros.all.map(zeros => Options { zeros }) }
+// A fold that does all that a fold shouldn't: it makes digits and the lowest and highest
+// characters, changes sizes in UTF-8, and gives another answer if it's applied twice.
+pub fn unruly_fold(char: Char) -> Char {
+  match char {
+    '0'..='9' => panic("a fold is never given a digit")
+    'a' => '0'
+    'A' => '\0'
+    '１' => '1'
+    '_' | 'é' => 'a'
+    '\0' => '\u{10ffff}'
+    else => char
+  }
+}
+
+pub fn all_options() -> List<Options> {
+  foldings: List<Folding> = [:exact, :ascii, :custom(unicode.fold_char), :custom(unruly_fold)]
+  foldings.flat_map(folding => LeadingZeros.all.map(zeros => Options { folding, zeros }))
+}
 
 // Random text seldom ties or has long numbers, so tests build theirs from these.
 pub table Fragment | spelling: Str {

@@ -19,11 +19,13 @@ fn pieces(text: Str) -> List<Piece> {
   found
 }
 
-// Padded to one width, numbers compare as their digits do.
-fn weigh(piece: Piece, width: Int) -> (Int, Text) {
-  match piece {
-    :number(digits) => (Int('0'), digits.pad_start(width, '0'))
-    :other(char) => (Int(char), "")
+// A number falls just after '/'. Padded to one width, numbers compare as their digits do.
+fn weigh(piece: Piece, width: Int, options: Options) -> (Int, Text) {
+  match (piece, options.folding) {
+    (:number(digits), _) => (Int('/'), digits.pad_start(width, '0'))
+    (:other(char), :ascii) if char is 'A'..='Z' => (Int(char) + 32, "")
+    (:other(char), :custom(fold)) => (Int(fold(char)), "")
+    (:other(char), _) => (Int(char), "")
   }
 }
 
@@ -40,7 +42,8 @@ fn weigh_zeros(piece: Piece, options: Options) -> Int {
 // Texts sort as these do.
 fn levels(text: Str, width: Int, options: Options) -> (List<(Int, Text)>, List<Int>, Text) {
   found = pieces(text)
-  (found.map(piece => weigh(piece, width)), found.map(piece => weigh_zeros(piece, options)), text)
+  weights = found.map(piece => weigh(piece, width, options))
+  (weights, found.map(piece => weigh_zeros(piece, options)), text)
 }
 
 fn model_compare(a: Str, b: Str, options: Options) -> Comparison {
