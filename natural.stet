@@ -6,6 +6,8 @@
 
 pub module
 
+part keys
+
 // Where one text falls in relation to another.
 pub type Comparison = before | same | after
 
@@ -90,10 +92,12 @@ fn LeadingZeros.compare(self, a: Int, b: Int) -> Comparison {
 // A piece's rank is its place among pieces of other kinds. Characters go by their folded code
 // point. All numbers share one rank, just below '0', and the characters from there on move up to
 // make room, since a fold may return '0' itself.
+type Rank = Int where 0 <= it <= 0x11_0000
+
 const number_rank = Int('0')
 
 // Removes the first character of `rest`, and returns the rank of the piece that it starts.
-fn take_rank(edit rest: Str, folding: Folding) -> Int {
+fn take_rank(edit rest: Str, folding: Folding) -> Rank {
   char = rest.next_char() else panic("there's a character left")
   if char.is_digit() { return number_rank }
   point = Int(folding.apply(char))

@@ -1,15 +1,21 @@
 import natural { Comparison, Folding, LeadingZeros, Options }
 import unicode
 
-// Expects each text to be before all the later ones, and the same as itself.
+// Expects each text to be before all the later ones, and the same as itself, directly and by key.
 pub fn expect_ascending(texts: [Str], options: Options = Options {}) {
+  keys = texts.map(text => natural.key(text, options))
   for i, a in texts {
     for j, b in texts {
       expected: Comparison = if i < j { :before } else if i == j { :same } else { :after }
       expect (a, b, natural.compare(a, b, options)) == (a, b, expected)
       expect natural.is_before(a, b, options) == (i < j)
+      expect (a, b, compare_keys(keys[i], keys[j])) == (a, b, expected)
     }
   }
+}
+
+pub fn compare_keys(a: [u8], b: [u8]) -> Comparison {
+  if a < b { :before } else if a == b { :same } else { :after }
 }
 
 // A fold that does all that a fold shouldn't: it makes digits and the lowest and highest

@@ -1,6 +1,6 @@
 // Checks the package against a slow, plain reading of the rules that shares none of its code.
 import natural { Comparison, Options }
-import ./helpers { Fragment, all_options, all_texts, spell }
+import ./helpers { Fragment, all_options, all_texts, compare_keys, spell }
 
 type Piece = number(Text) | other(Char)
 
@@ -56,6 +56,9 @@ fn expect_as_model(a: Str, b: Str) {
   for options in all_options() {
     expected = model_compare(a, b, options)
     expect (a, b, options, natural.compare(a, b, options)) == (a, b, options, expected)
+
+    by_keys = compare_keys(natural.key(a, options), natural.key(b, options))
+    expect (a, b, options, by_keys) == (a, b, options, expected)
   }
 }
 

@@ -1,0 +1,48 @@
+import codec
+import natural { Options }
+import ./helpers { all_options, expect_ascending }
+
+// If one of these changes, keys that users have stored no longer sort with new ones.
+test "the encoding of keys doesn't change" {
+  expect codec.hex(natural.key("")) == "00"
+  expect codec.hex(natural.key("A-007")) == "632e310137" + "00" + "fd" + "412d303037"
+  expect codec.hex(natural.key("A0", Options { folding: :exact, zeros: :last }))
+    == "433100" + "00" + "01" + "4130"
+
+  expect codec.hex(natural.key("01", Options { zeros: :ignored })) == "310131" + "00" + "3031"
+  expect codec.hex(natural.key("é中")) == "c0ebe04e2f" + "00" + "c3a9e4b8ad"
+  expect natural.key("9".repeat(511)).starts_with([0x31, 255, 255, 1, '9'])
+}
+
+const sizes_around_a_new_byte = [1, 2, 254, 255, 256, 509, 510, 511, 65_535, 65_536]
+
+test "keys keep their order where a count of digits takes another byte" {
+  var texts = List<Text>()
+  for size in sizes_around_a_new_byte {
+    texts.push("1" + "0".repeat(size - 1) + "z")
+    texts.push("9".repeat(size) + "a")
+  }
+
+  expect_ascending(texts.map(text => text[..]))
+}
+
+test "keys keep their order where a count of zeros takes another byte" {
+  texts = sizes_around_a_new_byte.map(size => "0".repeat(size) + "7-07")
+  rising = texts.map(text => text[..])
+  expect_ascending(rising, Options { zeros: :last })
+  expect_ascending(rising.reversed(), Options { zeros: :first })
+}
+
+test "every character's key is above the one before, whatever follows that" {
+  options = Options { folding: :exact }
+  var previous = natural.key("", options)
+  for point in 0..=0x10_ffff {
+    char = Char.of(u32(point)) else continue
+    expect previous < natural.key("{char}", options)
+    previous = natural.key("{char}\u{10ffff}", options)
+  }
+}
+
+test "a key is at most five times its text, plus a byte" (text: Text) {
+  for options in all_options() { expect natural.key(text, options).size <= 5 * text.size + 1 }
+}
