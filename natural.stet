@@ -52,6 +52,11 @@ pub fn is_before(a: Str, b: Str, options: Options = Options {}) -> Bool {
   compare(a, b, options) == :before
 }
 
+// Sorts texts in place. For other items, pass `is_before` to `sort_with`.
+pub fn sort(edit texts: [Text], options: Options = Options {}) {
+  texts.sort_with((a, b) => is_before(a, b, options))
+}
+
 // Uses `next` to break a tie.
 pub fn Comparison.then(self, next: Comparison) -> Comparison {
   if self == :same { next } else { self }

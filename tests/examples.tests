@@ -83,3 +83,11 @@ test "is_before sorts a list" {
   names.sort_with((a, b) => natural.is_before(a, b))
   expect names == ["a", "b9", "b10"]
 }
+
+test "sort follows its options, and keeps duplicates" {
+  var names: List<Text> = ["b10", "b09", "a", "b9", "a"]
+  natural.sort(edit names)
+  expect names == ["a", "a", "b09", "b9", "b10"]
+  natural.sort(edit names, Options { zeros: :last })
+  expect names == ["a", "a", "b9", "b09", "b10"]
+}
