@@ -31,7 +31,8 @@ pub data Options { folding: Folding = :ascii, zeros: LeadingZeros = :first }
 
 // Says where `a` falls in relation to `b`.
 pub fn compare(a: Str, b: Str, options: Options = Options {}) -> Comparison {
-  var left = a, right = b, by_zeros = Comparison.same
+  start = shared_pieces_size(a, b)
+  var left = a[start..], right = b[start..], by_zeros = Comparison.same
   while not left.is_empty() and not right.is_empty() {
     order = if left[0].is_digit() and right[0].is_digit() {
       (x, y) = (take_number(edit left), take_number(edit right))
@@ -60,6 +61,14 @@ pub fn sort(edit texts: [Text], options: Options = Options {}) {
 // Uses `next` to break a tie.
 pub fn Comparison.then(self, next: Comparison) -> Comparison {
   if self == :same { next } else { self }
+}
+
+// Returns how many bytes of whole pieces both texts start with. Those can't affect the order, and
+// they're most of a typical path. Digits at the end are left out, since their number may go on.
+fn shared_pieces_size(a: Str, b: Str) -> Size {
+  var size = a.common_prefix(b).size
+  while size > 0 and a[size - 1].is_digit() { size -= 1 }
+  size
 }
 
 // A run of digits. It's never converted to an integer, so it can be of any length. Zero has no

@@ -14,6 +14,11 @@ test "a number can be of any length" {
   expect_ascending(["x{nines}", "x1{nines}8", "x1{nines}9", "x2{nines}0", "x10{nines}0"])
 }
 
+test "texts may first differ in the middle of a number or a character" {
+  expect_ascending(["x19", "x19y", "x100", "x109", "x1000"])
+  expect_ascending(["xè2", "xé1"], Options { folding: :exact })
+}
+
 test "signs and decimal points are ordinary text" {
   expect_ascending(["+5", "-1", "-2", "-10", "0"])
   expect_ascending(["1.5", "1.9", "1.10", "1.25"])
