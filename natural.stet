@@ -6,7 +6,7 @@
 
 pub module
 
-part keys
+part keys, definition, proofs/numbers, proofs/shared_start
 
 // Where one text falls in relation to another.
 pub type Comparison = before | same | after
@@ -31,10 +31,19 @@ pub data Options { folding: Folding = :ascii, zeros: LeadingZeros = :first }
 
 // Says where `a` falls in relation to `b`.
 pub fn compare(a: Str, b: Str, options: Options = Options {}) -> Comparison {
+  claim result == natural_order(a, b, options)
+
   start = shared_pieces_size(a, b)
+  proof shared_pieces_tie(a, b, start, options)
+
   var left = a[start..], right = b[start..], by_zeros = Comparison.same
   while not left.is_empty() and not right.is_empty() {
+    invariant pieces_order(left, right, options.folding) == pieces_order(a, b, options.folding)
+    invariant decide(by_zeros, zeros_order(left, right, options.zeros))
+      == zeros_order(a, b, options.zeros)
+
     order = if left[0].is_digit() and right[0].is_digit() {
+      proof significant_digits_decide(left, right)
       (x, y) = (take_number(edit left), take_number(edit right))
       by_zeros = by_zeros.then(options.zeros.compare(x.zeros, y.zeros))
       compare_values(x, y)
@@ -50,6 +59,8 @@ pub fn compare(a: Str, b: Str, options: Options = Options {}) -> Comparison {
 
 // Says whether `a` comes first. This is the test that `sort_with` takes.
 pub fn is_before(a: Str, b: Str, options: Options = Options {}) -> Bool {
+  claim result == (natural_order(a, b, options) == :before)
+
   compare(a, b, options) == :before
 }
 
@@ -66,6 +77,10 @@ pub fn Comparison.then(self, next: Comparison) -> Comparison {
 // Returns how many bytes of whole pieces both texts start with. Those can't affect the order, and
 // they're most of a typical path. Digits at the end are left out, since their number may go on.
 fn shared_pieces_size(a: Str, b: Str) -> Size {
+  claim result <= min(a.size, b.size) and a.is_boundary(result) and b.is_boundary(result)
+  claim a.bytes[..result] == b.bytes[..result]
+  claim result == 0 or not a[result - 1].is_digit()
+
   var size = a.common_prefix(b).size
   while size > 0 and a[size - 1].is_digit() { size -= 1 }
   size
@@ -79,6 +94,10 @@ const ascii_digits = ascii_set("0123456789")
 
 // Removes the run of digits at the start of `rest`.
 fn take_number(edit rest: Str) -> Number {
+  proved require starts_with_digit(rest)
+  claim result.zeros == zero_count(old rest) and result.significant == significant_digits(old rest)
+  claim rest == after_piece(old rest)
+
   start = rest.bytes.skip(0, "0")
   end = rest.bytes.skip(start, ascii_digits)
   number = Number { zeros: start, significant: rest.bytes[start..end] }
@@ -87,6 +106,8 @@ fn take_number(edit rest: Str) -> Number {
 }
 
 fn compare_values(a: Number, b: Number) -> Comparison {
+  claim result == digits_order(a.significant, b.significant)
+
   if a.significant.size != b.significant.size {
     return compare_ints(a.significant.size, b.significant.size)
   }
@@ -112,6 +133,10 @@ const number_rank = Int('0')
 
 // Removes the first character of `rest`, and returns the rank of the piece that it starts.
 fn take_rank(edit rest: Str, folding: Folding) -> Rank {
+  proved require not rest.is_empty()
+  claim result == first_rank(old rest, folding)
+  claim starts_with_digit(old rest) or rest == after_piece(old rest)
+
   char = rest.next_char() else panic("there's a character left")
   if char.is_digit() { return number_rank }
   point = Int(folding.apply(char))
