@@ -13,13 +13,17 @@ spec fn pieces_order(a: [u8], b: [u8], folding: Folding) -> Comparison {
   decreases a.size
 
   if a.size == 0 or b.size == 0 { return int_order(a.size, b.size) }
-  first = if starts_with_digit(a) and starts_with_digit(b) {
+  decide(first_piece_order(a, b, folding), pieces_order(after_piece(a), after_piece(b), folding))
+}
+
+spec fn first_piece_order(a: [u8], b: [u8], folding: Folding) -> Comparison {
+  require a.size > 0, b.size > 0
+
+  if starts_with_digit(a) and starts_with_digit(b) {
     int_order(first_value(a), first_value(b))
   } else {
     int_order(first_place(a, folding), first_place(b, folding))
   }
-
-  decide(first, pieces_order(after_piece(a), after_piece(b), folding))
 }
 
 // For texts whose pieces tie, the first number whose leading zeros differ decides.

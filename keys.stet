@@ -15,6 +15,8 @@ const end_of_pieces: u8 = 0
 // Returns bytes that sort as `text` does, among keys that were made with the same options. Compare
 // keys as unsigned bytes, with a prefix first, as `<`, memcmp and a database's binary column do.
 pub fn key(text: Str, options: Options = Options {}) -> List<u8> {
+  claim result == key_bytes(text, options)
+
   var out = List<u8>()
   out.reserve(2 * text.size + 16)  // Most keys fit in this.
   put_pieces(edit out, text, options.folding)
@@ -24,8 +26,12 @@ pub fn key(text: Str, options: Options = Options {}) -> List<u8> {
 }
 
 fn put_pieces(edit out: List<u8>, text: Str, folding: Folding) {
+  claim out == old out + pieces_bytes(text, folding)
+
   var rest = text
   while not rest.is_empty() {
+    invariant out + pieces_bytes(rest, folding) == old out + pieces_bytes(text, folding)
+
     if rest[0].is_digit() {
       number = take_number(edit rest)
       put_rank(edit out, number_rank)
@@ -40,16 +46,26 @@ fn put_pieces(edit out: List<u8>, text: Str, folding: Folding) {
 }
 
 fn put_zeros(edit out: List<u8>, text: Str, zeros: LeadingZeros) {
+  proved require zeros != :ignored
+  claim out == old out + zeros_bytes(text, zeros)
+
   var rest = text
   while rest.bytes.find_in(ascii_digits) is some(at) {
+    invariant out + zeros_bytes(rest, zeros) == old out + zeros_bytes(text, zeros)
+
+    proof only_numbers_have_zeros(rest, at, zeros)
     rest = rest[at..]
     count = take_number(edit rest).zeros
     if zeros == :first { put_falling_count(edit out, count) } else { put_count(edit out, count) }
   }
+
+  proof only_numbers_have_zeros(rest, rest.size, zeros)
 }
 
 // Writes one to three bytes, the first of which says how many. ASCII takes one.
 fn put_rank(edit out: List<u8>, rank: Rank) {
+  claim out == old out + rank_bytes(rank)
+
   code = rank + 1  // This leaves 0 for `end_of_pieces`.
   if code < 0xc0 {
     out.push(u8(code))
@@ -63,12 +79,29 @@ fn put_rank(edit out: List<u8>, rank: Rank) {
 // Writes a 255 for each whole 255 in the count, and then the remainder. That sorts by value and has
 // no upper limit, and it's much shorter than the digits that it counts.
 fn put_count(edit out: List<u8>, count: Size) {
+  claim out == old out + count_bytes(count)
+
   out.grow_by(count / 255, 255)
   out.push(u8(count % 255))
 }
 
 // Writes the same bytes inverted, so that a higher count sorts first.
 fn put_falling_count(edit out: List<u8>, count: Size) {
+  claim out == old out + falling_count_bytes(count)
+
   out.grow_by(count / 255, 0)
   out.push(u8(255 - count % 255))
+}
+
+// Keys compare just as their texts do.
+pub proof fn keys_agree_with_compare(a: Str, b: Str, options: Options) {
+  claim if key(a, options) returns a_key and key(b, options) returns b_key {
+    match compare(a, b, options) {
+      :before => a_key < b_key
+      :same => a_key == b_key
+      :after => a_key > b_key
+    }
+  }
+
+  key_bytes_sort(a, b, options)
 }

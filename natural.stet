@@ -6,7 +6,7 @@
 
 pub module
 
-part keys, definition, proofs/numbers, proofs/shared_start
+part keys, definition, proofs/numbers, proofs/shared_start, proofs/key_order
 
 // Where one text falls in relation to another.
 pub type Comparison = before | same | after

@@ -56,7 +56,7 @@ proof fn same_size_starts_decide(a: [u8], b: [u8], a_rest: [u8], b_rest: [u8]) {
 }
 
 // Ranks are the definition's places without the gaps.
-spec fn first_rank(text: [u8], folding: Folding) -> Int {
+spec fn first_rank(text: [u8], folding: Folding) -> Rank {
   require text.size > 0
 
   place = first_place(text, folding)
