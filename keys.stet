@@ -92,16 +92,3 @@ fn put_falling_count(edit out: List<u8>, count: Size) {
   out.grow_by(count / 255, 0)
   out.push(u8(255 - count % 255))
 }
-
-// Keys compare just as their texts do.
-pub proof fn keys_agree_with_compare(a: Str, b: Str, options: Options) {
-  claim if key(a, options) returns a_key and key(b, options) returns b_key {
-    match compare(a, b, options) {
-      :before => a_key < b_key
-      :same => a_key == b_key
-      :after => a_key > b_key
-    }
-  }
-
-  key_bytes_sort(a, b, options)
-}

@@ -6,7 +6,7 @@
 
 pub module
 
-part keys, definition, proofs/numbers, proofs/shared_start, proofs/key_order
+part keys, definition, laws, proofs/numbers, proofs/shared_start, proofs/key_order
 
 // Where one text falls in relation to another.
 pub type Comparison = before | same | after
@@ -66,6 +66,17 @@ pub fn is_before(a: Str, b: Str, options: Options = Options {}) -> Bool {
 
 // Sorts texts in place. For other items, pass `is_before` to `sort_with`.
 pub fn sort(edit texts: [Text], options: Options = Options {}) {
+  claim is_permutation(texts, old texts)
+  claim every i in 1..texts.size { natural_order(texts[i], texts[i - 1], options) != :before }
+
+  prove every a in texts {
+    every b in texts {
+      natural_order(a, b, options) == byte_order(key_bytes(a, options), key_bytes(b, options))
+    }
+  } by {
+    key_bytes_sort(a, b, options)
+  }
+
   texts.sort_with((a, b) => is_before(a, b, options))
 }
 

@@ -1,0 +1,66 @@
+// What users can rely on, said in terms of the calls that they make.
+
+part of natural
+
+pub proof fn only_identical_texts_are_the_same(a: Str, b: Str, options: Options) {
+  claim (compare(a, b, options) == :same) == (a == b)
+
+  key_bytes_sort(a, b, options)
+}
+
+// Together with the law above, this makes the order total.
+pub proof fn swapping_texts_reverses_the_answer(a: Str, b: Str, options: Options) {
+  claim (compare(a, b, options) == :before) == (compare(b, a, options) == :after)
+
+  key_bytes_sort(a, b, options)
+  key_bytes_sort(b, a, options)
+}
+
+pub proof fn order_is_transitive(a: Str, b: Str, c: Str, options: Options) {
+  claim if is_before(a, b, options) and is_before(b, c, options) { is_before(a, c, options) }
+
+  key_bytes_sort(a, b, options)
+  key_bytes_sort(b, c, options)
+  key_bytes_sort(a, c, options)
+}
+
+// Where two texts are identical up to a number, the lower value is first, whatever its length, its
+// leading zeros, the options or the text after it.
+pub proof fn lower_number_is_first(
+  a: Str,
+  b: Str,
+  start: Size,
+  a_end: Size,
+  b_end: Size,
+  options: Options,
+) {
+  require is_whole_number(a, start, a_end), is_whole_number(b, start, b_end)
+  require a.bytes[..start] == b.bytes[..start]
+  require value_of_digits(a.bytes[start..a_end], 10) < value_of_digits(b.bytes[start..b_end], 10)
+  claim is_before(a, b, options)
+
+  shared_pieces_tie(a, b, start, options)
+  prove digit_count(a.bytes[start..]) == a_end - start
+  prove digit_count(b.bytes[start..]) == b_end - start
+}
+
+// The bytes from `start` to `end` are digits, with no digit on either side.
+pub spec fn is_whole_number(text: [u8], start: Int, end: Int) -> Bool {
+  0 <= start < end <= text.size
+    and (every i in start..end { '0' <= text[i] <= '9' })
+    and (start == 0 or not '0' <= text[start - 1] <= '9')
+    and (end == text.size or not '0' <= text[end] <= '9')
+}
+
+// Keys compare just as their texts do.
+pub proof fn keys_agree_with_compare(a: Str, b: Str, options: Options) {
+  claim if key(a, options) returns a_key and key(b, options) returns b_key {
+    match compare(a, b, options) {
+      :before => a_key < b_key
+      :same => a_key == b_key
+      :after => a_key > b_key
+    }
+  }
+
+  key_bytes_sort(a, b, options)
+}
