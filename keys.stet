@@ -29,6 +29,7 @@ pub fn key(text: Str, options: Options = Options {}) -> List<u8> {
 fn put_pieces(edit out: List<u8>, text: Str, folding: Folding) {
   claim out == old out + pieces_bytes(text, folding)
   claim if folding is not :custom(_) { cost.steps() <= 20 * text.size + 4 }
+  claim terminates
 
   var rest = text
   while not rest.is_empty() {
@@ -51,6 +52,7 @@ fn put_zeros(edit out: List<u8>, text: Str, zeros: LeadingZeros) {
   proved require zeros != :ignored
   claim out == old out + zeros_bytes(text, zeros)
   claim cost.steps() <= 20 * text.size + 20
+  claim terminates
 
   var rest = text
   while rest.bytes.find_in(ascii_digits) is some(at) {

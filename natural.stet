@@ -38,6 +38,7 @@ pub data Options { folding: Folding = :ascii, zeros: LeadingZeros = :first }
 pub fn compare(a: Str, b: Str, options: Options = Options {}) -> Comparison {
   claim result == natural_order(a, b, options)
   claim if options.folding is not :custom(_) { cost.steps() <= 20 * (a.size + b.size) + 20 }
+  claim terminates
 
   start = shared_pieces_size(a, b)
   proof shared_pieces_tie(a, b, start, options)
