@@ -13,12 +13,12 @@ pub proof fn swapping_texts_reverses_the_answer(a: Str, b: Str, options: Options
   claim (compare(a, b, options) == :before) == (compare(b, a, options) == :after)
 
   key_bytes_sort(a, b, options)
-  key_bytes_sort(b, a, options)
 }
 
 pub proof fn order_is_transitive(a: Str, b: Str, c: Str, options: Options) {
   claim if is_before(a, b, options) and is_before(b, c, options) { is_before(a, c, options) }
 
+  // Each pair compares as its keys do, and the order of bytes is transitive.
   key_bytes_sort(a, b, options)
   key_bytes_sort(b, c, options)
   key_bytes_sort(a, c, options)
@@ -40,8 +40,6 @@ pub proof fn lower_number_is_first(
   claim is_before(a, b, options)
 
   shared_pieces_tie(a, b, start, options)
-  prove digit_count(a.bytes[start..]) == a_end - start
-  prove digit_count(b.bytes[start..]) == b_end - start
 }
 
 // The bytes from `start` to `end` are digits, with no digit on either side.

@@ -81,8 +81,6 @@ proof fn pieces_sort(a: [u8], b: [u8], folding: Folding, a_rest: [u8], b_rest: [
     b_later = pieces_bytes(after_piece(b), folding) + b_rest
     first_pieces_sort(a, b, folding, a_later, b_later)
     pieces_sort(after_piece(a), after_piece(b), folding, a_rest, b_rest)
-  } else {
-    same_size_starts_decide([0], [0], a_rest, b_rest)
   }
 }
 
@@ -104,7 +102,6 @@ proof fn numbers_sort(a: [u8], b: [u8], a_rest: [u8], b_rest: [u8]) {
   (x, y) = (significant_digits(a), significant_digits(b))
   significant_digits_decide(a, b)
   counts_sort(x.size, y.size, x + a_rest, y + b_rest)
-  if x.size == y.size { same_size_starts_decide(x, y, a_rest, b_rest) }
 }
 
 proof fn zeros_sort(a: [u8], b: [u8], options: Options, a_rest: [u8], b_rest: [u8]) {
@@ -126,11 +123,6 @@ proof fn zeros_sort(a: [u8], b: [u8], options: Options, a_rest: [u8], b_rest: [u
 proof fn ranks_sort(a: Rank, b: Rank, a_rest: [u8], b_rest: [u8]) {
   claim byte_order(rank_bytes(a) + a_rest, rank_bytes(b) + b_rest)
     == decide(int_order(a, b), byte_order(a_rest, b_rest))
-
-  if rank_bytes(a).size == rank_bytes(b).size {
-    same_size_starts_decide(rank_bytes(a), rank_bytes(b), a_rest, b_rest)
-    prove byte_order(rank_bytes(a), rank_bytes(b)) == int_order(a, b)
-  }
 }
 
 proof fn counts_sort(a: Int, b: Int, a_rest: [u8], b_rest: [u8]) {
@@ -140,10 +132,6 @@ proof fn counts_sort(a: Int, b: Int, a_rest: [u8], b_rest: [u8]) {
 
   (left, right) = (count_bytes(a) + a_rest, count_bytes(b) + b_rest)
   less_past(left, right, min(a, b) / 255)
-  less_past(right, left, min(a, b) / 255)
-  if a == b {
-    same_size_starts_decide(count_bytes(a), count_bytes(b), a_rest, b_rest)
-  }
 }
 
 proof fn falling_counts_sort(a: Int, b: Int, a_rest: [u8], b_rest: [u8]) {
@@ -153,10 +141,6 @@ proof fn falling_counts_sort(a: Int, b: Int, a_rest: [u8], b_rest: [u8]) {
 
   (left, right) = (falling_count_bytes(a) + a_rest, falling_count_bytes(b) + b_rest)
   less_past(left, right, min(a, b) / 255)
-  less_past(right, left, min(a, b) / 255)
-  if a == b {
-    same_size_starts_decide(falling_count_bytes(a), falling_count_bytes(b), a_rest, b_rest)
-  }
 }
 
 // Bytes that aren't digits add nothing to the section for zeros.
@@ -167,9 +151,7 @@ proof fn only_numbers_have_zeros(text: [u8], size: Int, zeros: LeadingZeros) {
   claim zeros_bytes(text, zeros) == zeros_bytes(text[size..], zeros)
 
   if size > 0 {
-    utf8_rest(text)
     width = utf8_width(text[0])
-    prove width <= size
     only_numbers_have_zeros(text[width..], size - width, zeros)
   }
 }

@@ -40,19 +40,12 @@ proof fn digits_order_is_by_value(a: [u8], b: [u8]) {
   if a.size + b.size > 0 { digits_order_is_by_value(a[..a_end], b[..b_end]) }
   if a.size == b.size and a.size > 0 {
     same_size_starts_decide(a[..a_end], b[..b_end], [a[a_end]], [b[b_end]])
-    prove a == a[..a_end] + [a[a_end]] and b == b[..b_end] + [b[b_end]]
   }
 }
 
 proof fn same_size_starts_decide(a: [u8], b: [u8], a_rest: [u8], b_rest: [u8]) {
   require a.size == b.size
   claim byte_order(a + a_rest, b + b_rest) == decide(byte_order(a, b), byte_order(a_rest, b_rest))
-
-  if a == b {
-    less_past(a + a_rest, b + b_rest, a.size)
-  } else {
-    less_before(a + a_rest, b + b_rest, a.size)
-  }
 }
 
 // Ranks are the definition's places without the gaps.

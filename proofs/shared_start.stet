@@ -13,7 +13,6 @@ proof fn shared_pieces_tie(a: [u8], b: [u8], size: Int, options: Options) {
     first = if starts_with_digit(a) { digit_count(a) } else { utf8_width(a[0]) }
     first_pieces_match(a, b, size, first)
     shared_pieces_tie(a[first..], b[first..], size - first, options)
-    prove a[first..][size - first..] == a[size..] and b[first..][size - first..] == b[size..]
   }
 }
 
@@ -27,7 +26,6 @@ proof fn first_pieces_match(a: [u8], b: [u8], size: Int, first: Int) {
   claim zero_count(a) == zero_count(b) and first_value(a) == first_value(b)
 
   utf8_rest(a[..size])
-  prove every i in 0..size { a[i] == b[i] }
   prove digit_count(a) < size and digit_count(a) == digit_count(b)
   prove a[..digit_count(a)] == b[..digit_count(b)]
 }
