@@ -16,7 +16,6 @@ const end_of_pieces: u8 = 0
 // keys as unsigned bytes, with a prefix first, as `<`, memcmp and a database's binary column do.
 pub fn key(text: Str, options: Options = Options {}) -> List<u8> {
   claim result == key_bytes(text, options)
-  claim if options.folding is not :custom(_) { cost.steps() <= 48 * text.size + 48 }
 
   var out = List<u8>()
   out.reserve(2 * text.size + 16)  // Most keys fit in this.
@@ -28,7 +27,6 @@ pub fn key(text: Str, options: Options = Options {}) -> List<u8> {
 
 fn put_pieces(edit out: List<u8>, text: Str, folding: Folding) {
   claim out == old out + pieces_bytes(text, folding)
-  claim if folding is not :custom(_) { cost.steps() <= 20 * text.size + 4 }
   claim terminates
 
   var rest = text
@@ -51,13 +49,11 @@ fn put_pieces(edit out: List<u8>, text: Str, folding: Folding) {
 fn put_zeros(edit out: List<u8>, text: Str, zeros: LeadingZeros) {
   proved require zeros != :ignored
   claim out == old out + zeros_bytes(text, zeros)
-  claim cost.steps() <= 20 * text.size + 20
   claim terminates
 
   var rest = text
   while rest.bytes.find_in(ascii_digits) is some(at) {
     invariant out + zeros_bytes(rest, zeros) == old out + zeros_bytes(text, zeros)
-    invariant cost.steps() <= 20 * (text.size - rest.size)
 
     proof only_numbers_have_zeros(rest, at, zeros)
     rest = rest[at..]

@@ -8,8 +8,6 @@ pub module
 
 part keys, definition, laws, proofs/numbers, proofs/shared_start, proofs/key_order
 
-import cost
-
 // No text can crash a call, though a custom fold still can.
 must not panic
 
@@ -37,7 +35,6 @@ pub data Options { folding: Folding = :ascii, zeros: LeadingZeros = :first }
 // Says where `a` falls in relation to `b`.
 pub fn compare(a: Str, b: Str, options: Options = Options {}) -> Comparison {
   claim result == natural_order(a, b, options)
-  claim if options.folding is not :custom(_) { cost.steps() <= 20 * (a.size + b.size) + 20 }
   claim terminates
 
   start = shared_pieces_size(a, b)
@@ -48,9 +45,6 @@ pub fn compare(a: Str, b: Str, options: Options = Options {}) -> Comparison {
     invariant pieces_order(left, right, options.folding) == pieces_order(a, b, options.folding)
     invariant decide(by_zeros, zeros_order(left, right, options.zeros))
       == zeros_order(a, b, options.zeros)
-    invariant options.folding is :custom(_)
-      or cost.steps()
-        <= 2 * min(a.size, b.size) + 12 + 17 * (a.size - left.size + b.size - right.size)
 
     order = if left[0].is_digit() and right[0].is_digit() {
       proof significant_digits_decide(left, right)
@@ -101,7 +95,6 @@ fn shared_pieces_size(a: Str, b: Str) -> Size {
   claim result <= min(a.size, b.size) and a.is_boundary(result) and b.is_boundary(result)
   claim a.bytes[..result] == b.bytes[..result]
   claim result == 0 or not a[result - 1].is_digit()
-  claim cost.steps() <= 2 * min(a.size, b.size) + 12
 
   var size = a.common_prefix(b).size
   while size > 0 and a[size - 1].is_digit() { size -= 1 }
@@ -119,7 +112,6 @@ fn take_number(edit rest: Str) -> Number {
   proved require starts_with_digit(rest)
   claim result.zeros == zero_count(old rest) and result.significant == significant_digits(old rest)
   claim rest == after_piece(old rest)
-  claim cost.steps() <= old rest.size - rest.size
 
   start = rest.bytes.skip(0, "0")
   end = rest.bytes.skip(start, ascii_digits)

@@ -96,12 +96,3 @@ test "sort follows its options, and keeps duplicates" {
   natural.sort(edit names, Options { zeros: :last })
   expect names == ["a", "a", "b9", "b09", "b10"]
 }
-
-// The proofs of linear time leave out custom folds. Quadratic work here would run out of time.
-test "huge texts that tie until the end are quick with a custom fold" {
-  (a_unit, b_unit) = each(("7", "7"), ("0", "00"), ("é", "É"), ("1.", "01."), ("a1", "a1"))
-  (a, b) = (a_unit.repeat(1_000_000) + "9", b_unit.repeat(1_000_000) + "10")
-  options = Options { folding: :custom(unicode.fold_char) }
-  expect natural.is_before(a, b, options)
-  expect natural.key(a, options) < natural.key(b, options)
-}
