@@ -14,3 +14,8 @@
 3. Only identical texts compare as the same, and only identical texts share a key.
 4. Two keys made with the same options compare just as their texts do.
 5. No text makes a comparison or a key take more than linear time, or crash.
+
+## Other rules
+- A digit that a custom fold returns sorts after every number, and before ":".
+- The bytes of a key are a stored format. Changing them, or the order, means that users have to
+  rebuild their indexes.
