@@ -68,7 +68,7 @@ For all texts and options:
 - The order is total and transitive, and only identical texts are the same.
 - Two keys made with the same options compare just as their texts do.
 - `sort` puts the texts in that order, and loses or adds none.
-- No call panics, and every comparison and key comes to an end.
+- No call panics, and every call of `compare`, `is_before`, `sort` and `key` comes to an end.
 
 These suppose that memory doesn't run out, and that a custom fold returns. One that panics or hangs
 takes the call with it. laws.stet has the claims that relate several calls.

@@ -64,6 +64,7 @@ pub fn compare(a: Str, b: Str, options: Options = Options {}) -> Comparison {
 // Says whether `a` comes first. This is the test that `sort_with` takes.
 pub fn is_before(a: Str, b: Str, options: Options = Options {}) -> Bool {
   claim result == (natural_order(a, b, options) == :before)
+  claim terminates
 
   compare(a, b, options) == :before
 }
@@ -72,6 +73,7 @@ pub fn is_before(a: Str, b: Str, options: Options = Options {}) -> Bool {
 pub fn sort(edit texts: [Text], options: Options = Options {}) {
   claim is_permutation(texts, old texts)
   claim every i in 1..texts.size { natural_order(texts[i], texts[i - 1], options) != :before }
+  claim terminates
 
   prove every a in texts {
     every b in texts {
