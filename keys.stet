@@ -6,7 +6,8 @@
 //    sections are identical, and then both keys have as many counts, so it needs no end mark.
 // 3. The original text.
 //
-// People store keys, so a change to these bytes breaks their indexes.
+// People store keys, so a change to these bytes breaks their indexes. tests/key_format.tests pins
+// them.
 
 part of natural
 

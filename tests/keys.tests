@@ -1,18 +1,5 @@
-import codec
 import natural { Options }
 import ./helpers { all_options, expect_ascending }
-
-// If one of these changes, keys that users have stored no longer sort with new ones.
-test "the encoding of keys doesn't change" {
-  expect codec.hex(natural.key("")) == "00"
-  expect codec.hex(natural.key("A-007")) == "632e310137" + "00" + "fd" + "412d303037"
-  expect codec.hex(natural.key("A0", Options { folding: :exact, zeros: :last }))
-    == "433100" + "00" + "01" + "4130"
-
-  expect codec.hex(natural.key("01", Options { zeros: :ignored })) == "310131" + "00" + "3031"
-  expect codec.hex(natural.key("é中")) == "c0ebe04e2f" + "00" + "c3a9e4b8ad"
-  expect natural.key("9".repeat(511)).starts_with([0x31, 255, 255, 1, '9'])
-}
 
 const sizes_around_a_new_byte = [1, 2, 254, 255, 256, 509, 510, 511, 65_535, 65_536]
 
