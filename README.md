@@ -67,6 +67,7 @@ For all texts and options:
 - Where two texts are identical up to a number, the one with the lower value is first.
 - The order is total and transitive, and only identical texts are the same.
 - Two keys made with the same options compare just as their texts do.
+- A key is at most five times the size of its text, plus one byte.
 - `sort` puts the texts in that order, and loses or adds none.
 - No call panics, and every call of `compare`, `is_before`, `sort` and `key` comes to an end.
 
@@ -76,6 +77,7 @@ takes the call with it. laws.stet has the claims that relate several calls.
 ## What's only tested
 - Time is linear in the text, if a custom fold takes constant time. The tests use texts of millions
   of bytes, and bench/main.stet times texts of 100 MB, each of which takes about a second or less.
-- The limit on a key's size, and that the encoding stays the same from one version to the next.
+- The encoding stays the same from one version to the next. tests/key_format.tests pins the key of
+  every character, of counts of digits and zeros, and of short texts under each option.
 
 The tests also check `compare` and `key` against a separate, plain model.

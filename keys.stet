@@ -17,7 +17,10 @@ const end_of_pieces: u8 = 0
 // keys as unsigned bytes, with a prefix first, as `<`, memcmp and a database's binary column do.
 pub fn key(text: Str, options: Options = Options {}) -> List<u8> {
   claim result == key_bytes(text, options)
+  claim result.size <= 5 * text.size + 1
   claim terminates
+
+  proof key_size_is_limited(text, options)
 
   var out = List<u8>()
   out.reserve(2 * text.size + 16)  // Most keys fit in this.

@@ -6,7 +6,7 @@
 
 pub module
 
-part keys, definition, laws, proofs/numbers, proofs/shared_start, proofs/key_order
+part keys, definition, laws, proofs/numbers, proofs/shared_start, proofs/key_order, proofs/key_size
 
 // No text can crash a call, though a custom fold still can.
 must not panic

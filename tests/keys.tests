@@ -1,5 +1,5 @@
-import natural { Options }
-import ./helpers { all_options, expect_ascending }
+import natural { LeadingZeros, Options }
+import ./helpers { all_options, expect_ascending, unruly_fold }
 
 const sizes_around_a_new_byte = [1, 2, 254, 255, 256, 509, 510, 511, 65_535, 65_536]
 
@@ -32,4 +32,16 @@ test "every character's key is above the one before, whatever follows that" {
 
 test "a key is at most five times its text, plus a byte" (text: Text) {
   for options in all_options() { expect natural.key(text, options).size <= 5 * text.size + 1 }
+}
+
+test "a lone digit reaches the limit on a key's size" {
+  options = Options { zeros: each(LeadingZeros.first, :last) }
+  text = "{each(1..=9)}"
+  expect natural.key(text, options).size == 5 * text.size + 1
+}
+
+// Numbers need something between them, and a fold can make that one byte take three.
+test "a long text can come close to the limit on a key's size" {
+  text = "1\0".repeat(500)
+  expect natural.key(text, Options { folding: :custom(unruly_fold) }).size == 4501
 }

@@ -1,0 +1,20 @@
+// Why a key is at most five times its text, plus a byte. Each piece adds at most four bytes to the
+// first two sections for each byte of its own, and the third section is the text.
+
+part of natural
+
+proof fn key_size_is_limited(text: [u8], options: Options) {
+  decreases text.size
+  claim key_bytes(text, options).size <= 5 * text.size + 1
+
+  if text.size > 0 {
+    first_piece_size_is_limited(text, options)
+    key_size_is_limited(after_piece(text), options)
+  }
+}
+
+proof fn first_piece_size_is_limited(text: [u8], options: Options) {
+  require text.size > 0
+  claim piece_bytes(text, options.folding).size + first_zeros_bytes(text, options.zeros).size
+    <= 4 * (text.size - after_piece(text).size)
+}
