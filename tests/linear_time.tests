@@ -1,6 +1,7 @@
 // These texts tie until their ends. Linear work on them takes milliseconds, and quadratic work
 // would run far past the test's time limit.
-import natural { Options }
+import natural { Folding, LeadingZeros, Options }
+import unicode
 import ./helpers { all_options }
 
 fn expect_before(a: Str, b: Str, options: Options) {
@@ -17,4 +18,25 @@ test "texts of a million pieces or digits are quick under all options" {
   a = "1-{a_unit.repeat(1_000_000)}9"
   b = "{b_start}{b_unit.repeat(1_000_000)}10"
   for options in all_options() { expect_before(a, b, options) }
+}
+
+test "texts of a million characters that differ by case alone are quick" {
+  set_time_limit(120s)
+  (lower_unit, upper_unit, folding) = each(
+    ("a", "A", Folding.ascii),
+    ("a1", "A1", :ascii),
+    ("a", "A", :custom(unicode.fold_char)),
+    ("é", "É", :custom(unicode.fold_char)),
+    ("k", "\u{212a}", :custom(unicode.fold_char)),  // The Kelvin sign is wider than its k.
+  )
+
+  (lower, upper) = (lower_unit.repeat(1_000_000), upper_unit.repeat(1_000_000))
+  options = Options { folding, zeros: each(LeadingZeros.all) }
+
+  // The last number decides, whichever text has the capitals.
+  expect_before("{lower}9", "{upper}10", options)
+  expect_before("{upper}9", "{lower}10", options)
+
+  // With no such number, the tie goes all the way to the original bytes.
+  expect_before(min(lower, upper), max(lower, upper), options)
 }
