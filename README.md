@@ -76,7 +76,9 @@ takes the call with it. laws.stet has the claims that relate several calls.
 
 ## What's only tested
 - Time is linear in the text, if a custom fold takes constant time. The tests use texts of millions
-  of bytes, and bench/main.stet times texts of 100 MB, each of which takes about a second or less.
+  of bytes, and test/growth.stet checks that a text 1,000 times as long costs at most 50 times as
+  much for each byte. bench/main.stet times texts of 100 MB, each of which takes about a second or
+  less.
 - The encoding stays the same from one version to the next. tests/key_format.tests pins the key of
   every character, of counts of digits and zeros, and of short texts under each option.
 

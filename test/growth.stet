@@ -1,0 +1,89 @@
+// Checks that time grows in step with the text. One call on a long text should take about as long
+// as many calls on short ones with as many bytes in all. Unlike a time limit, that holds on any
+// machine, and it shows quadratic work even where that runs at the speed of memcmp.
+import natural { Folding, LeadingZeros, Options }
+import unicode
+
+const short_repeats = 250
+const short_calls = 1000
+
+// Linear work gives about 1, and quadratic work up to `short_calls`. The room above 1 is for long
+// texts, which miss the processor's cache and need fresh memory for their keys.
+const max_ratio = 50
+
+// A busy machine can slow any one try, but quadratic work is slow in all of them.
+const tries = 5
+
+// Two texts, with each # standing for its unit repeated. They tie until their ends, if the folding
+// lets them. Where they start with "1" and "01", there's no shared start to skip.
+table Shape          | a: Str | a_unit: Str | b: Str  | b_unit: Str {
+  same_text          | "#"    | "a1"        | "#"     | "a1"
+  shared_start       | "#9"   | "1a"        | "#10"   | "1a"
+  shared_digits      | "#8"   | "7"         | "#9"    | "7"
+  long_number        | "1#8"  | "7"         | "01#9"  | "7"
+  long_zeros         | "#9"   | "0"         | "#10"   | "00"
+  no_more_digits     | "1#"   | "a"         | "01#a"  | "a"
+  many_numbers       | "1#9"  | ".1"        | "01#10" | ".1"
+  many_zeros         | "#"    | "1."        | "#"     | "01."
+  ascii_case         | "#9"   | "a"         | "#10"   | "A"
+  case_and_zeros     | "#"    | "a1"        | "#"     | "A01"
+  wide_case          | "#9"   | "é"         | "#10"   | "É"
+  case_of_two_widths | "#"    | "k"         | "#"     | "\u{212a}"
+}
+
+type Pair { a: Text, b: Text, options: Options, a_key: List<u8>, b_key: List<u8> }
+
+fn Shape.pair(self, repeats: Size, options: Options) -> Pair {
+  a = @a.replace("#", @a_unit.repeat(repeats))
+  b = @b.replace("#", @b_unit.repeat(repeats))
+  Pair { a_key: natural.key(a, options), b_key: natural.key(b, options), a, b, options }
+}
+
+type Call = compare | is_before | key
+
+// Each answer is checked, so that the compiler can't drop the work.
+fn Pair.time(self, call: Call, times: Size) -> Duration {
+  is_a_first = @a_key < @b_key
+  start = Clock.monotonic()
+  for _ in 0..times {
+    agrees = match call {
+      :compare => (natural.compare(@a, @b, @options) == :before) == is_a_first
+      :is_before => natural.is_before(@a, @b, @options) == is_a_first
+      :key => natural.key(@b, @options) == @b_key
+    }
+
+    if not agrees { panic("a call disagrees with the keys") }
+  }
+
+  Clock.monotonic() - start
+}
+
+fn is_linear(call: Call, short: Pair, long: Pair) -> Bool {
+  for _ in 0..tries {
+    (short_time, long_time) = (short.time(call, short_calls), long.time(call, 1))
+    if long_time <= short_time * max_ratio { return true }
+    Log.line("one long call took {long_time}, and {short_calls} short ones took {short_time}")
+  }
+
+  false
+}
+
+fn all_options() -> List<Options> {
+  foldings: List<Folding> = [:exact, :ascii, :custom(unicode.fold_char)]
+  foldings.flat_map(folding => LeadingZeros.all.map(zeros => Options { folding, zeros }))
+}
+
+fn main() -> u8 {
+  for options in all_options() {
+    for shape in Shape.all {
+      short = shape.pair(short_repeats, options)
+      long = shape.pair(short_repeats * short_calls, options)
+      if Call.all.first_where(call => not is_linear(call, short, long)) is some(call) {
+        Log.line("{call.name} isn't linear on {shape.name}, with {options}")
+        return 1
+      }
+    }
+  }
+
+  0
+}
