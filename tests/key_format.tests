@@ -6,21 +6,18 @@ import natural { Folding, LeadingZeros, Options }
 import sha256 { Sha256 }
 import ./helpers { all_texts, unruly_fold }
 
-fn hex_key(text: Str, options: Options = Options {}) -> Text {
-  codec.hex(natural.key(text, options))
-}
-
 // The arguments in hex are the key's first two sections.
 fn expect_key(text: Str, options: Options, pieces_hex: Str, zeros_hex: Str) {
-  expect hex_key(text, options) == "{pieces_hex}00{zeros_hex}{codec.hex(text)}"
+  expect codec.hex(natural.key(text, options)) == "{pieces_hex}00{zeros_hex}{codec.hex(text)}"
 }
 
 test "the encoding of keys doesn't change" {
-  expect hex_key("") == "00"
-  expect hex_key("A-007") == "632e310137" + "00" + "fd" + "412d303037"
-  expect hex_key("A0", Options { folding: :exact, zeros: :last }) == "433100" + "00" + "01" + "4130"
-  expect hex_key("01", Options { zeros: :ignored }) == "310131" + "00" + "3031"
-  expect hex_key("é中") == "c0ebe04e2f" + "00" + "c3a9e4b8ad"
+  expect codec.hex(natural.key("")) == "00"
+  expect codec.hex(natural.key("A-007")) == "632e310137" + "00" + "fd" + "412d303037"
+  expect codec.hex(natural.key("A0", Options { folding: :exact, zeros: :last }))
+    == "433100" + "00" + "01" + "4130"
+  expect codec.hex(natural.key("01", Options { zeros: :ignored })) == "310131" + "00" + "3031"
+  expect codec.hex(natural.key("é中")) == "c0ebe04e2f" + "00" + "c3a9e4b8ad"
   expect natural.key("9".repeat(511)).starts_with([0x31, 255, 255, 1, '9'])
 }
 
