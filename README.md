@@ -71,15 +71,18 @@ For all texts and options:
 - `sort` puts the texts in that order, and loses or adds none.
 - No call panics, and every call of `compare`, `is_before`, `sort` and `key` comes to an end.
 
-These suppose that memory doesn't run out, and that a custom fold returns. One that panics or hangs
-takes the call with it. laws.stet has the claims that relate several calls.
+These suppose that memory doesn't run out, that Stet's standard library keeps its own claims, and
+that a custom fold returns. One that panics or hangs takes the call with it. laws.stet has the claims
+that relate several calls.
 
 ## What's only tested
 - Time is linear in the text, if a custom fold takes constant time. The tests use texts of millions
-  of bytes, and test/growth.stet checks that a text 1,000 times as long costs at most 50 times as
-  much for each byte. bench/main.stet times texts of 100 MB, each of which takes about a second or
-  less.
-- The encoding stays the same from one version to the next. tests/key_format.tests pins the key of
+  of bytes, including ones that differ by case alone, and test/growth.stet checks that a text 1,000
+  times as long costs at most 50 times as much for each byte. bench/main.stet, which is run by hand,
+  times texts of 100 MB, each of which takes about a second or less.
+- The encoding stays the same from one version to the next. tests/key_format.tests pins the keys of
   every character, of counts of digits and zeros, and of short texts under each option.
-
-The tests also check `compare` and `key` against a separate, plain model.
+- Leaving out the options gives the defaults above.
+- A custom fold is never given an ASCII digit.
+- definition.stet says what this page does. The tests check `compare` and `key` against examples and
+  a separate, plain model.
