@@ -7,14 +7,5 @@ proof fn key_size_is_limited(text: [u8], options: Options) {
   decreases text.size
   claim key_bytes(text, options).size <= 5 * text.size + 1
 
-  if text.size > 0 {
-    first_piece_size_is_limited(text, options)
-    key_size_is_limited(after_piece(text), options)
-  }
-}
-
-proof fn first_piece_size_is_limited(text: [u8], options: Options) {
-  require text.size > 0
-  claim piece_bytes(text, options.folding).size + first_zeros_bytes(text, options.zeros).size
-    <= 4 * (text.size - after_piece(text).size)
+  if text.size > 0 { key_size_is_limited(after_piece(text), options) }
 }
