@@ -79,7 +79,7 @@ that relate several calls.
 - Time is linear in the text, if a custom fold takes constant time. The tests use texts of millions
   of bytes, including ones that differ by case alone, and test/growth.stet checks that a text 1,000
   times as long costs at most 50 times as much for each byte. bench/main.stet, which is run by hand,
-  times texts of 100 MB, each of which takes about a second or less.
+  times texts of 100 MB, each of which takes a few seconds at most.
 - The encoding stays the same from one version to the next. tests/key_format.tests pins the keys of
   every character, of counts of digits and zeros, and of short texts under each option.
 - Leaving out the options gives the defaults above.
