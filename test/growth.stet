@@ -1,14 +1,17 @@
-// Checks that time grows in step with the text. One call on a long text should take about as long
-// as many calls on short ones with as many bytes in all. Unlike a time limit, that holds on any
-// machine, and it shows quadratic work even where that runs at the speed of memcmp.
+// Checks that time grows in step with the input. One call on a long text or list should take about
+// as long as many calls on short ones with as many bytes in all. Unlike a time limit, that holds on
+// any machine, and it shows quadratic work even where that runs at the speed of memcmp.
 import natural { Folding, LeadingZeros, Options }
+import random
 import unicode
 
 const short_repeats = 250
+const short_list_size = 40
 const short_calls = 1000
 
-// Linear work gives about 1, and quadratic work up to `short_calls`. The room above 1 is for long
-// texts, which miss the processor's cache and need fresh memory for their keys.
+// Linear work gives about 1, a sort's n log n about 3, and quadratic work up to `short_calls`. The
+// rest is room for long texts, which miss the processor's cache and need fresh memory for their
+// keys.
 const max_ratio = 50
 
 // A busy machine can slow any one try, but quadratic work is slow in all of them.
@@ -58,9 +61,50 @@ fn Pair.time(self, call: Call, times: Size) -> Duration {
   Clock.monotonic() - start
 }
 
-fn is_linear(call: Call, short: Pair, long: Pair) -> Bool {
+// A list of short numbers, and among them one text that's longer than all of them together.
+data ListShape { order: Order, place: Place, outlier: Outlier }
+type Order = rising | falling | shuffled | all_same
+type Place = front | middle | back
+
+table Outlier | pattern: Str | unit: Str {
+  high_number | "#"          | "7"
+  padded_low  | "#"          | "0"
+  padded_high | "#99999"     | "0"
+  letters     | "1#"         | "A"
+}
+
+fn ListShape.texts(self, size: Size) -> List<Text> {
+  var texts = List.filled_by(size, i => if @order == :all_same { "1" } else { "{i + 1}" })
+  var rng = random.new(1)
+  if @order == :falling { texts.reverse() }
+  if @order == :shuffled { rng.shuffle(edit texts) }
+
+  at = match @place {
+    :front => 0
+    :middle => size / 2
+    :back => size
+  }
+
+  texts.insert(at, @outlier.pattern.replace("#", @outlier.unit.repeat(50 * size)))
+  texts
+}
+
+fn time_sort(texts: [Text], options: Options, times: Size) -> Duration {
+  var lists = List.filled(times, copy texts)
+  start = Clock.monotonic()
+  for edit list in lists { natural.sort(edit list, options) }
+  time = Clock.monotonic() - start
+
+  if lists.any(list => natural.is_before(list[list.size - 1], list[0], options)) {
+    panic("a list isn't sorted")
+  }
+
+  time
+}
+
+fn grows_in_step(time_short_calls: fn() -> Duration, time_long_call: fn() -> Duration) -> Bool {
   for _ in 0..tries {
-    (short_time, long_time) = (short.time(call, short_calls), long.time(call, 1))
+    (short_time, long_time) = (time_short_calls(), time_long_call())
     if long_time <= short_time * max_ratio { return true }
     Log.line("one long call took {long_time}, and {short_calls} short ones took {short_time}")
   }
@@ -73,17 +117,42 @@ fn all_options() -> List<Options> {
   foldings.flat_map(folding => LeadingZeros.all.map(zeros => Options { folding, zeros }))
 }
 
-fn main() -> u8 {
-  for options in all_options() {
-    for shape in Shape.all {
-      short = shape.pair(short_repeats, options)
-      long = shape.pair(short_repeats * short_calls, options)
-      if Call.all.first_where(call => not is_linear(call, short, long)) is some(call) {
-        Log.line("{call.name} isn't linear on {shape.name}, with {options}")
-        return 1
-      }
+fn all_list_shapes() -> List<ListShape> {
+  var shapes = List<ListShape>()
+  for order in Order.all {
+    for place in Place.all {
+      for outlier in Outlier.all { shapes.push(ListShape { order, place, outlier }) }
     }
   }
 
-  0
+  shapes
+}
+
+data TooSlow { what: Text }
+
+fn check_calls(shape: Shape, options: Options) {
+  short = shape.pair(short_repeats, options)
+  long = shape.pair(short_repeats * short_calls, options)
+  for call in Call.all {
+    if not grows_in_step(() => short.time(call, short_calls), () => long.time(call, 1)) {
+      fail TooSlow { what: "{call.name} on {shape.name}, with {options}" }
+    }
+  }
+}
+
+fn check_sort(shape: ListShape, options: Options) {
+  (short, long) = (shape.texts(short_list_size), shape.texts(short_list_size * short_calls))
+  if not grows_in_step(
+    () => time_sort(short, options, short_calls),
+    () => time_sort(long, options, 1),
+  ) {
+    fail TooSlow { what: "sort on {shape}, with {options}" }
+  }
+}
+
+fn main() {
+  for options in all_options() {
+    for shape in Shape.all { check_calls(shape, options) }
+    for shape in all_list_shapes() { check_sort(shape, options) }
+  }
 }
