@@ -14,6 +14,7 @@
 3. Only identical texts compare as the same, and only identical texts share a key.
 4. Two keys made with the same options compare just as their texts do.
 5. No text makes a comparison or a key take more than linear time, or crash.
+6. No list makes `sort` take more than n log n time in its bytes, however uneven its texts are.
 
 ## Other rules
 - A digit that a custom fold returns sorts after every number, and before ":".

@@ -27,9 +27,13 @@ demo/main.stet is a longer example, with a file list and an index of part number
 | Call | What it does |
 |-|-|
 | `compare(a, b, options)` | Returns `:before`, `:same` or `:after`. Chain comparisons with `.then(next)`. |
-| `is_before(a, b, options)` | Returns a Bool, as in `files.sort_with((a, b) => natural.is_before(a.name, b.name))`. |
-| `sort(edit texts, options)` | Sorts a list of Texts in place. |
+| `is_before(a, b, options)` | Returns a Bool. |
+| `sort(edit texts, options)` | Sorts a list of Texts in place. It holds a key for each while it runs. |
 | `key(text, options)` | Returns a `List<u8>` that sorts as the text does. |
+
+Sort other items by key, as in `files.sort_by(file => natural.key(file.name))`. Passing `is_before`
+to `sort_with` gives the same order and needs no memory for keys, but each comparison reads its
+numbers whole, so one number with millions of digits can stall the sort of a long list.
 
 The options can be left out.
 
@@ -80,6 +84,7 @@ that relate several calls.
   of bytes, including ones that differ by case alone, and test/growth.stet checks that a text 1,000
   times as long costs at most 50 times as much for each byte. bench/main.stet, which is run by hand,
   times texts of 100 MB, each of which takes a few seconds at most.
+- A long text doesn't stall `sort`. The same script holds a list 1,000 times as large to that limit.
 - The encoding stays the same from one version to the next. tests/key_format.tests pins the keys of
   every character, of counts of digits and zeros, and of short texts under each option.
 - Leaving out the options gives the defaults above.

@@ -61,7 +61,8 @@ pub fn compare(a: Str, b: Str, options: Options = Options {}) -> Comparison {
   compare_ints(left.size, right.size).then(by_zeros).then(compare_bytes(a, b))
 }
 
-// Says whether `a` comes first. This is the test that `sort_with` takes.
+// Says whether `a` comes first. To sort a list, prefer `sort` or `key`, since each call of this may
+// read a long number again.
 pub fn is_before(a: Str, b: Str, options: Options = Options {}) -> Bool {
   claim result == (natural_order(a, b, options) == :before)
   claim terminates
@@ -69,7 +70,8 @@ pub fn is_before(a: Str, b: Str, options: Options = Options {}) -> Bool {
   compare(a, b, options) == :before
 }
 
-// Sorts texts in place. For other items, pass `is_before` to `sort_with`.
+// Sorts texts in place, holding a key for each while it runs. Sort other items by key too, as in
+// `files.sort_by(file => natural.key(file.name))`.
 pub fn sort(edit texts: [Text], options: Options = Options {}) {
   claim is_permutation(texts, old texts)
   claim every i in 1..texts.size { natural_order(texts[i], texts[i - 1], options) != :before }
@@ -83,7 +85,9 @@ pub fn sort(edit texts: [Text], options: Options = Options {}) {
     key_bytes_sort(a, b, options)
   }
 
-  texts.sort_with((a, b) => is_before(a, b, options))
+  // A sort may compare one text with all the others. Comparing directly would read a long number
+  // each time, which is quadratic, but two keys are only read as far as they agree.
+  texts.sort_by(text => key(text, options))
 }
 
 // Uses `next` to break a tie.
