@@ -73,6 +73,7 @@ For all texts and options:
 - Two keys made with the same options compare just as their texts do.
 - A key is at most five times the size of its text, plus one byte.
 - `sort` puts the texts in that order, and loses or adds none.
+- The one function that calls a custom fold is never given an ASCII digit.
 - No call panics, and every call of `compare`, `is_before`, `sort` and `key` comes to an end.
 
 These suppose that memory doesn't run out, that Stet's standard library keeps its own claims, and
@@ -88,6 +89,5 @@ that relate several calls.
 - The encoding stays the same from one version to the next. tests/key_format.tests pins the keys of
   every character, of counts of digits and zeros, and of short texts under each option.
 - Leaving out the options gives the defaults above.
-- A custom fold is never given an ASCII digit.
 - definition.stet says what this page does. The tests check `compare` and `key` against examples and
   a separate, plain model.

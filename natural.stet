@@ -164,7 +164,10 @@ fn take_rank(edit rest: Str, folding: Folding) -> Rank {
   if point < number_rank { point } else { point + 1 }
 }
 
+// This is the only code that calls a custom fold, which is promised that it won't get a digit.
 fn Folding.apply(self, char: Char) -> Char {
+  proved require not '0' <= char <= '9'
+
   match self {
     :exact => char
     :ascii => char.lower_ascii()
