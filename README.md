@@ -88,6 +88,6 @@ that relate several calls.
 - A long text doesn't stall `sort`. The same script holds a list 1,000 times as large to that limit.
 - The encoding stays the same from one version to the next. tests/key_format.tests pins the keys of
   every character, of counts of digits and zeros, and of short texts under each option.
-- Leaving out the options gives the defaults above.
+- Leaving out the options gives the defaults above, and `.then(next)` only breaks a tie.
 - definition.stet says what this page does. The tests check `compare` and `key` against examples and
   a separate, plain model.

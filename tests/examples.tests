@@ -1,4 +1,4 @@
-import natural { LeadingZeros, Options }
+import natural { Comparison, LeadingZeros, Options }
 import unicode
 import ./helpers { expect_ascending, unruly_fold }
 
@@ -81,6 +81,13 @@ test "a digit that a fold returns is ordinary text" {
   expect_ascending(["/", "0", "1１", "11", "999", "a", "１", ":"], Options {
     folding: :custom(unruly_fold),
   })
+}
+
+test "in a chain, the next comparison only breaks a tie" {
+  next = each(Comparison.all)
+  expect Comparison.before.then(next) == :before
+  expect Comparison.after.then(next) == :after
+  expect Comparison.same.then(next) == next
 }
 
 test "is_before sorts a list" {
