@@ -6,6 +6,9 @@
 - **Does a user's fold make digits?** The spec says "each run of ASCII digits", so only the digits of
   the original text are numbers. A fold is never given a digit, and a character that it turns into
   one is still ordinary text.
+- **Does a user's fold replace ASCII folding, or add to it?** The spec says that it's for "folding
+  beyond ASCII". It replaces it, so a fold that only maps "É" to "é" leaves "Z" before "a". Adding to
+  it would rule out a Turkish fold of "I" to "ı", and change stored keys.
 
 ## Rules that must always hold
 1. Numbers sort by their value, however long they are: "page9" is before "page10".

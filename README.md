@@ -62,8 +62,13 @@ says otherwise.
 ## Storing keys
 Keys aren't text, and they contain zero bytes, so keep them in a binary column, such as BLOB or
 bytea. Only compare keys that were made with the same options. If a custom fold changes, as
-`unicode.fold_char` may with a new version of Unicode, make the keys again. A key is usually a little
-over twice the size of its text, and at most five times plus one byte. keys.stet describes the encoding.
+`unicode.fold_char` may with a new version of Unicode, make the keys again.
+
+Give a key a column of its own. With `zeros: :ignored`, the key of "0" is the start of the key of
+"00", so appending another field could change their order.
+
+A key is usually about twice the size of its text plus three bytes for each number, so "M10" takes
+10 bytes. It's at most five times plus one byte. keys.stet describes the encoding.
 
 ## What's proved
 For all texts and options:
