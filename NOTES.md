@@ -1,14 +1,7 @@
 # Notes
 
 ## Open questions
-- **Do leading zeros count where they stand, or only as a tie-break?** The spec says that numbers
-  sort by value, so they only break ties: "v1a" is before "v01b" under every option.
-- **Does a user's fold make digits?** The spec says "each run of ASCII digits", so only the digits of
-  the original text are numbers. A fold is never given a digit, and a character that it turns into
-  one is still ordinary text.
-- **Does a user's fold replace ASCII folding, or add to it?** The spec says that it's for "folding
-  beyond ASCII". It replaces it, so a fold that only maps "É" to "é" leaves "Z" before "a". Adding to
-  it would rule out a Turkish fold of "I" to "ı", and change stored keys.
+None.
 
 ## Rules that must always hold
 1. Numbers sort by their value, however long they are: "page9" is before "page10".
@@ -16,10 +9,20 @@
    can rely on it.
 3. Only identical texts compare as the same, and only identical texts share a key.
 4. Two keys made with the same options compare just as their texts do.
-5. No text makes a comparison or a key take more than linear time, or crash.
+5. No text makes a comparison, a key, a match or a search's bounds take more than linear time, or
+   crash.
 6. No list makes `sort` take more than n log n time in its bytes, however uneven its texts are.
+7. A text's key is within a search's bounds exactly when the text matches that search. The low is
+   never above the high, and they're equal where nothing can match.
+8. In a sorted list, the stretch that's found holds every match and nothing else. In any list, it's
+   a stretch of that list, found by looking at a logarithmic number of the texts.
+9. The order and every key's bytes stay as they are, so an index that's already stored can be
+   searched as it is.
+10. A custom fold is never given an ASCII digit.
 
 ## Other rules
-- A digit that a custom fold returns sorts after every number, and before ":".
-- The bytes of a key are a stored format. Changing them, or the order, means that users have to
-  rebuild their indexes.
+- Leading zeros only break ties, so "v1a" is before "v01b" under every option, and they never count
+  in a search.
+- A digit that a custom fold returns is ordinary text. It sorts after every number, and before ":",
+  and a search never takes it for a number.
+- A custom fold replaces ASCII folding, which leaves room for a Turkish fold of "I" to "ı".
