@@ -6,7 +6,14 @@
 
 pub module
 
-part keys, definition, laws, proofs/numbers, proofs/shared_start, proofs/key_order, proofs/key_size
+part keys
+part search
+part definition
+part laws
+part proofs/numbers
+part proofs/shared_start
+part proofs/key_order
+part proofs/key_size
 
 // No text can crash a call, though a custom fold still can.
 must not panic

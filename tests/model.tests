@@ -1,5 +1,5 @@
 // Checks the package against a slow, plain reading of the rules that shares none of its code.
-import natural { Comparison, Options }
+import natural { Comparison, LowerEnd, Options, Search, UpperEnd }
 import ./helpers { Fragment, all_options, all_texts, compare_keys, spell }
 
 type Piece = number(Text) | other(Char)
@@ -41,9 +41,7 @@ fn weigh_zeros(piece: Piece, options: Options) -> Int {
 
 // Texts sort as these do.
 fn levels(text: Str, width: Int, options: Options) -> (List<(Int, Text)>, List<Int>, Text) {
-  found = pieces(text)
-  weights = found.map(piece => weigh(piece, width, options))
-  (weights, found.map(piece => weigh_zeros(piece, options)), text)
+  (weights(text, width, options), pieces(text).map(piece => weigh_zeros(piece, options)), text)
 }
 
 fn model_compare(a: Str, b: Str, options: Options) -> Comparison {
@@ -77,4 +75,74 @@ test "all short texts compare as in the model" {
   for a in texts {
     for b in texts { expect_as_model(a, b) }
   }
+}
+
+fn weights(text: Str, width: Int, options: Options) -> List<(Int, Text)> {
+  pieces(text).map(piece => weigh(piece, width, options))
+}
+
+// Says whether `text` is before `other` by pieces.
+fn is_lower(text: Str, other: Str, options: Options) -> Bool {
+  width = max(text.size, other.size)
+  weights(text, width, options) < weights(other, width, options)
+}
+
+fn has_start(text: Str, start: Str, options: Options) -> Bool {
+  width = max(text.size, start.size)
+  weights(text, width, options).starts_with(weights(start, width, options))
+}
+
+fn model_matches(text: Str, search: Search, options: Options) -> Bool {
+  match search {
+    :any_spelling(other) =>
+      not is_lower(text, other, options) and not is_lower(other, text, options)
+    :starts_with(start) => has_start(text, start, options)
+    :range(:from(lower), _) if is_lower(text, lower, options) => false
+    :range(_, :open) => true
+    :range(_, :to(upper)) => not is_lower(upper, text, options)
+    :range(_, :through(upper)) =>
+      not is_lower(upper, text, options) or has_start(text, upper, options)
+  }
+}
+
+// Every search that can be made from these texts.
+fn all_searches(texts: [Text]) -> List<Search> {
+  var searches = List<Search>(), lowers: List<LowerEnd> = [:open], uppers: List<UpperEnd> = [:open]
+  for text in texts {
+    searches.extend([:any_spelling(text), :starts_with(text)])
+    lowers.push(:from(text))
+    uppers.extend([:to(text), :through(text)])
+  }
+
+  searches + lowers.flat_map(lower => uppers.map(upper => Search.range(lower, upper)))
+}
+
+fn expect_search_as_model(search: Search, texts: [Text], options: Options) {
+  for text in texts {
+    expected = model_matches(text, search, options)
+    expect (text, search, natural.matches(text, search, options)) == (text, search, expected)
+  }
+}
+
+test "any search finds what it does in the model" (search: Search, texts: List<Text>) {
+  for options in all_options() { expect_search_as_model(search, texts, options) }
+}
+
+type FewFragments = List<Fragment> where it.size <= 8
+
+test "searches among texts with a shared start find what they do in the model" (
+  start: FewFragments,
+  a: FewFragments,
+  b: FewFragments,
+) {
+  texts = [spell(start), spell(start + a), spell(start + b)]
+  for options in all_options() {
+    for search in all_searches(texts) { expect_search_as_model(search, texts, options) }
+  }
+}
+
+test "all searches of short texts find what they do in the model" {
+  options = each(all_options())
+  texts = all_texts("01aA\0", 2)
+  for search in all_searches(texts) { expect_search_as_model(search, texts, options) }
 }

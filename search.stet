@@ -1,0 +1,84 @@
+// Searches. They look only at pieces, so leading zeros never count, and case counts only as the
+// folding says.
+
+part of natural
+
+// What to look for. A search that nothing can match, such as a backward range, isn't an error.
+pub type Search =
+  | any_spelling(Text)  // The texts whose pieces all tie with its pieces.
+  // The texts whose first pieces tie with all of its pieces. Numbers are whole, so "AB-1" finds
+  // "ab-01" and "AB-1x", but not "AB-10".
+  | starts_with(Text)
+  | range(LowerEnd, UpperEnd)  // The texts that both ends admit.
+
+pub type LowerEnd =
+  | open
+  | from(Text)  // Admits whatever isn't before it by pieces.
+
+pub type UpperEnd =
+  | open
+  | to(Text)       // Admits whatever isn't after it by pieces.
+  | through(Text)  // Also admits whatever starts with it, so through "C" includes "C-12".
+
+// Says whether the search finds `text`.
+pub fn matches(text: Str, search: Search, options: Options = Options {}) -> Bool {
+  ends = search.ends()
+  not ends.is_below(text, options.folding) and not ends.is_above(text, options.folding)
+}
+
+// Every search is a range from one text, and to or through another.
+type Ends { lower: Str, upper: Str, is_through: Bool }
+
+// No text is before the empty one, and every text starts with it, so it stands for an open end.
+fn Search.ends(self) -> Ends {
+  match self {
+    :any_spelling(text) => Ends { lower: text, upper: text, is_through: false }
+    :starts_with(text) => Ends { lower: text, upper: text, is_through: true }
+    :range(lower_end, upper_end) => {
+      lower: Str = match lower_end {
+        :open => ""
+        :from(text) => text
+      }
+
+      match upper_end {
+        :open => Ends { lower, upper: "", is_through: true }
+        :to(upper) => Ends { lower, upper, is_through: false }
+        :through(upper) => Ends { lower, upper, is_through: true }
+      }
+    }
+  }
+}
+
+// Says whether `text` falls short of the lower end.
+fn Ends.is_below(self, text: Str, folding: Folding) -> Bool {
+  relate_pieces(text, @lower, folding) == :before
+}
+
+// Says whether `text` is past the upper end.
+fn Ends.is_above(self, text: Str, folding: Folding) -> Bool {
+  match relate_pieces(text, @upper, folding) {
+    :before | :same => false
+    :continues => not @is_through
+    :after => true
+  }
+}
+
+// Where one text falls by pieces in relation to another. It `continues` the other if it starts with
+// all of its pieces and has more, and it's only `after` if some piece is higher.
+type Relation = before | same | continues | after
+
+fn relate_pieces(text: Str, other: Str, folding: Folding) -> Relation {
+  var left = text, right = other
+  while not left.is_empty() and not right.is_empty() {
+    order = if left[0].is_digit() and right[0].is_digit() {
+      compare_values(take_number(edit left), take_number(edit right))
+    } else {
+      compare_ints(take_rank(edit left, folding), take_rank(edit right, folding))
+    }
+
+    if order == :before { return :before }
+    if order == :after { return :after }
+  }
+
+  if not right.is_empty() { :before } else if left.is_empty() { :same } else { :continues }
+}

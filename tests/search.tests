@@ -1,0 +1,106 @@
+import natural { LeadingZeros, Options, Search }
+import unicode
+import ./helpers { all_options }
+
+const stock: List<Text> = [
+  "AB-9", "AB-0010", "AB-10", "ab-10", "AB-10-A", "AB-15", "AB-020", "AB-20", "ab-20", "AB-20-A",
+  "AB-21", "AB-100", "ABC-1",
+]
+
+// Expects the search to find each of `found`, and none of `missed`.
+fn expect_finds(search: Search, found: [Str], missed: [Str], options: Options = Options {}) {
+  for text in found + missed {
+    expect (text, natural.matches(text, search, options)) == (text, found.has(text))
+  }
+}
+
+// Expects the search to find just the stock from `start` to `end`.
+fn expect_stock(search: Search, start: Size, end: Size) {
+  texts = stock.map(text => text[..])
+  expect_finds(search, texts[start..end], texts[..start] + texts[end..])
+}
+
+test "any spelling finds the texts whose pieces all tie" {
+  expect_stock(:any_spelling("Ab-010"), 1, 4)
+  expect_stock(:any_spelling("AB-16"), 6, 6)
+}
+
+test "the rule for zeros plays no part" {
+  options = Options { zeros: each(LeadingZeros.all) }
+  texts = stock.map(text => text[..])
+  expect_finds(:any_spelling("Ab-010"), texts[1..4], texts[..1] + texts[4..], options)
+}
+
+test "case counts as the folding says" {
+  texts = stock.map(text => text[..])
+  expect_finds(:any_spelling("AB-010"), texts[1..3], texts[..1] + texts[3..], Options {
+    folding: :exact,
+  })
+}
+
+test "a range holds every spelling of both its ends" {
+  expect_stock(:range(:from("AB-10"), :to("AB-20")), 1, 9)
+}
+
+test "a range through a text also holds what starts with it" {
+  expect_stock(:range(:from("AB-10"), :through("AB-20")), 1, 10)
+  expect_finds(:range(:from("A"), :through("C")), ["a", "B-7", "C", "C-12"], ["9", "D"])
+  expect_finds(:range(:from("A"), :to("C")), ["a", "B-7", "c"], ["9", "C-12", "D"])
+}
+
+test "starts with takes numbers whole" {
+  expect_stock(:starts_with("ab-10"), 1, 5)
+  expect_stock(:starts_with("ab-"), 0, 12)
+  expect_stock(:starts_with("ab-1"), 0, 0)
+  expect_finds(:starts_with("AB-1"), ["ab-01", "AB-1x"], ["AB-10", "AB-"])
+}
+
+test "every text starts with the empty text, which has no other spelling" {
+  expect_stock(:starts_with(""), 0, 13)
+  expect_stock(:any_spelling(""), 0, 0)
+  expect_finds(:any_spelling(""), [""], ["\0", "0", " ", "\u{10ffff}"])
+}
+
+test "either end of a range may be open" {
+  expect_stock(:range(:from("ab-21"), :open), 10, 13)
+  expect_stock(:range(:open, :to("AB-10")), 0, 4)
+  expect_stock(:range(:open, :open), 0, 13)
+  expect_finds(:range(:open, :open), ["", "\u{10ffff}"], [], each(all_options()))
+}
+
+test "a backward range finds nothing" {
+  expect_stock(:range(:from("AB-20"), :to("AB-10")), 6, 6)
+  expect_stock(:range(:from("AB-20-A"), :to("AB-20")), 9, 9)
+}
+
+test "a range through the start of its lower end isn't backward" {
+  expect_stock(:range(:from("AB-20-A"), :through("AB-20")), 9, 10)
+}
+
+test "a custom fold reaches beyond ASCII" {
+  options = Options { folding: :custom(unicode.fold_char) }
+  expect_finds(:starts_with("ÉTÉ 9"), ["été 09.jpg"], ["été 90.jpg"], options)
+  expect_finds(:starts_with("ÉTÉ 9"), [], ["été 09.jpg", "été 90.jpg"])
+}
+
+fn x_to_one(char: Char) -> Char {
+  if char == 'x' { '1' } else { char }
+}
+
+test "a digit that a fold returns is ordinary text" {
+  expect_finds(:starts_with("ax"), ["ax5"], ["a1"], Options { folding: :custom(x_to_one) })
+}
+
+test "a custom fold replaces ASCII folding" {
+  expect_finds(:any_spelling("a"), ["a"], ["A"], Options { folding: :custom(x_to_one) })
+}
+
+test "the lowest and highest characters continue a text" {
+  expect_finds(:starts_with("a"), ["A\0", "A\u{10ffff}"], ["b"])
+  expect_finds(:any_spelling("a"), ["A"], ["A\0", "A\u{10ffff}", "b"])
+}
+
+test "a number is whole where its count of digits takes another byte" {
+  nines = "9".repeat(255)
+  expect_finds(:starts_with(nines), ["0{nines}x"], ["9".repeat(254), "9".repeat(256)])
+}
