@@ -26,6 +26,33 @@ pub fn matches(text: Str, search: Search, options: Options = Options {}) -> Bool
   not ends.is_below(text, options.folding) and not ends.is_above(text, options.folding)
 }
 
+// A search's matches have the keys that are at least `low` and less than `high`.
+pub data Bounds { low: List<u8>, high: List<u8> }
+
+// Returns the bounds of the matches among keys that were made with the same options. An open end
+// has a bound too. The low is never above the high, and they're equal if nothing can match.
+pub fn bounds(search: Search, options: Options = Options {}) -> Bounds {
+  ends = search.ends()
+  low = pieces_and_mark(ends.lower, options.folding, end_of_pieces)
+  high_mark = if ends.is_through { above_every_rank } else { above_end_of_pieces }
+  high = pieces_and_mark(ends.upper, options.folding, high_mark)
+  if high < low { Bounds { low, high: low } } else { Bounds { low, high } }
+}
+
+// In a key, a text's pieces are followed by `end_of_pieces`, or else by the first byte of another
+// rank, which is from 1 to 0xf1. So these two marks fall just above every spelling of a text, and
+// just above all that starts with it.
+const above_end_of_pieces: u8 = 1
+const above_every_rank: u8 = 0xff
+
+// Returns the first section of a key, ending with `mark`.
+fn pieces_and_mark(text: Str, folding: Folding, mark: u8) -> List<u8> {
+  var out = List<u8>()
+  put_pieces(edit out, text, folding)
+  out[out.size - 1] = mark
+  out
+}
+
 // Every search is a range from one text, and to or through another.
 type Ends { lower: Str, upper: Str, is_through: Bool }
 

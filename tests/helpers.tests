@@ -1,4 +1,4 @@
-import natural { Comparison, Folding, LeadingZeros, Options }
+import natural { Comparison, Folding, LeadingZeros, Options, Search }
 import unicode
 
 // Expects each text to be before all the later ones, and the same as itself, directly and by key.
@@ -12,6 +12,15 @@ pub fn expect_ascending(texts: [Str], options: Options = Options {}) {
       expect (a, b, compare_keys(keys[i], keys[j])) == (a, b, expected)
     }
   }
+}
+
+// Expects the search to find the text, or to miss it, both directly and by its bounds.
+pub fn expect_match(text: Str, search: Search, options: Options, expected: Bool) {
+  expect (text, search, natural.matches(text, search, options)) == (text, search, expected)
+
+  bounds = natural.bounds(search, options)
+  is_within = bounds.low <= natural.key(text, options) < bounds.high
+  expect (text, search, is_within) == (text, search, expected)
 }
 
 pub fn compare_keys(a: [u8], b: [u8]) -> Comparison {

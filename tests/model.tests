@@ -1,6 +1,6 @@
 // Checks the package against a slow, plain reading of the rules that shares none of its code.
 import natural { Comparison, LowerEnd, Options, Search, UpperEnd }
-import ./helpers { Fragment, all_options, all_texts, compare_keys, spell }
+import ./helpers { Fragment, all_options, all_texts, compare_keys, expect_match, spell }
 
 type Piece = number(Text) | other(Char)
 
@@ -105,6 +105,13 @@ fn model_matches(text: Str, search: Search, options: Options) -> Bool {
   }
 }
 
+fn first_text(search: Search) -> Str {
+  match search {
+    :any_spelling(text) | :starts_with(text) | :range(:from(text), _) => text
+    :range(:open, _) => ""
+  }
+}
+
 // Every search that can be made from these texts.
 fn all_searches(texts: [Text]) -> List<Search> {
   var searches = List<Search>(), lowers: List<LowerEnd> = [:open], uppers: List<UpperEnd> = [:open]
@@ -119,9 +126,18 @@ fn all_searches(texts: [Text]) -> List<Search> {
 
 fn expect_search_as_model(search: Search, texts: [Text], options: Options) {
   for text in texts {
-    expected = model_matches(text, search, options)
-    expect (text, search, natural.matches(text, search, options)) == (text, search, expected)
+    expect_match(text, search, options, model_matches(text, search, options))
   }
+
+  // If anything matches a search, the text that it starts from does.
+  bounds = natural.bounds(search, options)
+  expected: Comparison = if model_matches(first_text(search), search, options) {
+    :before
+  } else {
+    :same
+  }
+
+  expect (search, compare_keys(bounds.low, bounds.high)) == (search, expected)
 }
 
 test "any search finds what it does in the model" (search: Search, texts: List<Text>) {

@@ -1,6 +1,6 @@
 import natural { LeadingZeros, Options, Search }
 import unicode
-import ./helpers { all_options }
+import ./helpers { all_options, expect_match }
 
 const stock: List<Text> = [
   "AB-9", "AB-0010", "AB-10", "ab-10", "AB-10-A", "AB-15", "AB-020", "AB-20", "ab-20", "AB-20-A",
@@ -9,9 +9,7 @@ const stock: List<Text> = [
 
 // Expects the search to find each of `found`, and none of `missed`.
 fn expect_finds(search: Search, found: [Str], missed: [Str], options: Options = Options {}) {
-  for text in found + missed {
-    expect (text, natural.matches(text, search, options)) == (text, found.has(text))
-  }
+  for text in found + missed { expect_match(text, search, options, found.has(text)) }
 }
 
 // Expects the search to find just the stock from `start` to `end`.
@@ -73,6 +71,19 @@ test "a backward range finds nothing" {
   expect_stock(:range(:from("AB-20-A"), :to("AB-20")), 9, 9)
 }
 
+test "a backward range has equal bounds" {
+  bounds = natural.bounds(
+    each(
+      Search.range(:from("AB-20"), :to("AB-10")),
+      :range(:from("AB-20-A"), :to("AB-20")),
+      :range(:from("AB-20\0"), :to("AB-20")),
+      :range(:from("AB-21"), :through("AB-20")),
+    )
+  )
+
+  expect bounds.low == bounds.high
+}
+
 test "a range through the start of its lower end isn't backward" {
   expect_stock(:range(:from("AB-20-A"), :through("AB-20")), 9, 10)
 }
@@ -103,4 +114,14 @@ test "the lowest and highest characters continue a text" {
 test "a number is whole where its count of digits takes another byte" {
   nines = "9".repeat(255)
   expect_finds(:starts_with(nines), ["0{nines}x"], ["9".repeat(254), "9".repeat(256)])
+}
+
+test "starts with holds every character that can follow, and any spelling holds none" {
+  options = Options { folding: :exact }
+  family = natural.bounds(:starts_with("/"), options)
+  spellings = natural.bounds(:any_spelling("/"), options)
+  for point in 0..=0x10_ffff {
+    char = Char.of(u32(point)) else continue
+    expect spellings.high <= natural.key("/{char}", options) < family.high
+  }
 }
