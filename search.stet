@@ -39,6 +39,19 @@ pub fn bounds(search: Search, options: Options = Options {}) -> Bounds {
   if high < low { Bounds { low, high: low } } else { Bounds { low, high } }
 }
 
+// The part `texts[start..end]` of a list.
+pub data Stretch { start: Size, end: Size }
+
+// Returns where the matches are in a list that's sorted under the same options, by binary search.
+// If there are none, both positions are the count of texts that are before the search's text, or
+// its lower end, by pieces. In an unsorted list, the answer is some stretch of that list.
+pub fn find(texts: [Text], search: Search, options: Options = Options {}) -> Stretch {
+  ends = search.ends()
+  start = texts.partition_point(text => ends.is_below(text, options.folding))
+  size = texts[start..].partition_point(text => not ends.is_above(text, options.folding))
+  Stretch { start, end: start + size }
+}
+
 // In a key, a text's pieces are followed by `end_of_pieces`, or else by the first byte of another
 // rank, which is from 1 to 0xf1. So these two marks fall just above every spelling of a text, and
 // just above all that starts with it.

@@ -1,5 +1,5 @@
 // Checks the package against a slow, plain reading of the rules that shares none of its code.
-import natural { Comparison, LowerEnd, Options, Search, UpperEnd }
+import natural { Comparison, LowerEnd, Options, Search, Stretch, UpperEnd }
 import ./helpers { Fragment, all_options, all_texts, compare_keys, expect_match, spell }
 
 type Piece = number(Text) | other(Char)
@@ -138,6 +138,16 @@ fn expect_search_as_model(search: Search, texts: [Text], options: Options) {
   }
 
   expect (search, compare_keys(bounds.low, bounds.high)) == (search, expected)
+
+  unsorted = natural.find(texts, search, options)
+  expect unsorted.start <= unsorted.end <= texts.size
+
+  var sorted = copy texts
+  natural.sort(edit sorted, options)
+  start = texts.count(text => is_lower(text, first_text(search), options))
+  end = start + texts.count(text => model_matches(text, search, options))
+  expect (search, natural.find(sorted, search, options)) == (search, Stretch { start, end })
+  expect sorted[start..end].all(text => model_matches(text, search, options))
 }
 
 test "any search finds what it does in the model" (search: Search, texts: List<Text>) {

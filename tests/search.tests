@@ -1,4 +1,6 @@
-import natural { LeadingZeros, Options, Search }
+import natural { LeadingZeros, Options, Search, Stretch }
+import sim
+import tasks
 import unicode
 import ./helpers { all_options, expect_match }
 
@@ -16,6 +18,8 @@ fn expect_finds(search: Search, found: [Str], missed: [Str], options: Options = 
 fn expect_stock(search: Search, start: Size, end: Size) {
   texts = stock.map(text => text[..])
   expect_finds(search, texts[start..end], texts[..start] + texts[end..])
+  expect natural.find(stock, search) == Stretch { start, end }
+  expect natural.find([], search) == Stretch { start: 0, end: 0 }
 }
 
 test "any spelling finds the texts whose pieces all tie" {
@@ -124,4 +128,49 @@ test "starts with holds every character that can follow, and any spelling holds 
     char = Char.of(u32(point)) else continue
     expect spellings.high <= natural.key("/{char}", options) < family.high
   }
+}
+
+test "a range is found among a million texts" {
+  texts = List.filled_by(1_000_000, i => "p{i}")
+  search = Search.range(:from("P0500000"), :to("P500009"))
+  expect natural.find(texts, search) == Stretch { start: 500_000, end: 500_010 }
+}
+
+fn trip_on_mine(char: Char) -> Char {
+  if char == '*' { panic("a mine was read") } else { char }
+}
+
+// Says whether `find` looks at one position in a list, by putting a mine there.
+fn looks_at(at: Size, size: Size, search: Search) -> Bool {
+  texts = List.filled_by(size, i => if i == at { "*" } else { "p{i}" })
+  options = Options { folding: :custom(trip_on_mine) }
+  _ = tasks.isolated(() => natural.find(texts, search, options)) catch _ { return true }
+  false
+}
+
+test "find looks at a logarithmic number of texts, however many match" {
+  sim.allow_panics(18)
+  search = each(
+    Search.any_spelling("p0"),
+    :any_spelling("q"),
+    :starts_with("p"),
+    :range(:from("p50"), :to("p200")),
+  )
+
+  // Each of the two positions takes at most nine looks among 256 texts.
+  looks = List.filled_by(256, at => looks_at(at, 256, search)).count(looked => looked)
+  expect 1 <= looks <= 18
+}
+
+// Each call has its own default, and the proofs are only about the options that it ends up with.
+test "with no options, every search folds ASCII alone" {
+  (text, expected) = each(("Aé", true), ("aÉ", false))
+  search = Search.any_spelling("aé")
+  expect natural.matches(text, search) == expected
+
+  bounds = natural.bounds(search)
+  expect (bounds.low <= natural.key(text) < bounds.high) == expected
+
+  stretch = natural.find([text], search)
+  expect (stretch.start < stretch.end) == expected
 }
