@@ -1,6 +1,6 @@
 // Times sorts of a million names, and single calls on huge texts of awkward shapes. Build it with
 // optimization. If the work is linear, each shape's time per byte is about the same at both sizes.
-import natural { Options }
+import natural { Options, Search }
 import random
 import unicode
 
@@ -42,7 +42,27 @@ fn time_huge(a_unit: Str, b_unit: Str) {
     Console.print(
       "{size} bytes of {a_unit} and {b_unit}: compare {compare_time.ms()} ms, key {key_time.ms()} ms"
     )
+
+    time_search(b, :range(:from(a), :through(b)), options)
   }
+}
+
+// The text has to match, so that both ends of the search are read.
+fn time_search(text: Str, search: Search, options: Options) {
+  var is_match = false, is_possible = false, found = 0
+  texts: List<Text> = [text]
+  match_time = timed(() => is_match = natural.matches(text, search, options))
+  bounds_time = timed(() => {
+    bounds = natural.bounds(search, options)
+    is_possible = bounds.low < bounds.high
+  })
+
+  find_time = timed(() => found = natural.find(texts, search, options).end)
+  if not (is_match and is_possible and found == 1) { panic("a search missed its upper end") }
+
+  Console.print(
+    "  matches {match_time.ms()} ms, bounds {bounds_time.ms()} ms, find {find_time.ms()} ms"
+  )
 }
 
 fn main() {

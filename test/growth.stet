@@ -1,7 +1,7 @@
 // Checks that time grows in step with the input. One call on a long text or list should take about
 // as long as many calls on short ones with as many bytes in all. Unlike a time limit, that holds on
 // any machine, and it shows quadratic work even where that runs at the speed of memcmp.
-import natural { Folding, LeadingZeros, Options }
+import natural { Bounds, Folding, LeadingZeros, Options, Search }
 import random
 import unicode
 
@@ -34,25 +34,38 @@ table Shape          | a: Str | a_unit: Str | b: Str  | b_unit: Str {
   case_of_two_widths | "#"    | "k"         | "#"     | "\u{212a}"
 }
 
-type Pair { a: Text, b: Text, options: Options, a_key: List<u8>, b_key: List<u8> }
+type Pair {
+  a: Text,
+  b: Text,
+  options: Options,
+  a_key: List<u8>,
+  b_key: List<u8>,
+  search: Search,  // It's made from `a`, which is both its ends.
+  bounds: Bounds,
+}
 
 fn Shape.pair(self, repeats: Size, options: Options) -> Pair {
   a = @a.replace("#", @a_unit.repeat(repeats))
   b = @b.replace("#", @b_unit.repeat(repeats))
-  Pair { a_key: natural.key(a, options), b_key: natural.key(b, options), a, b, options }
+  (a_key, b_key) = (natural.key(a, options), natural.key(b, options))
+  search = Search.starts_with(a)
+  Pair { a, b, options, a_key, b_key, bounds: natural.bounds(search, options), search }
 }
 
-type Call = compare | is_before | key
+type Call = compare | is_before | key | matches | bounds
 
 // Each answer is checked, so that the compiler can't drop the work.
 fn Pair.time(self, call: Call, times: Size) -> Duration {
   is_a_first = @a_key < @b_key
+  is_b_found = @bounds.low <= @b_key < @bounds.high
   start = Clock.monotonic()
   for _ in 0..times {
     agrees = match call {
       :compare => (natural.compare(@a, @b, @options) == :before) == is_a_first
       :is_before => natural.is_before(@a, @b, @options) == is_a_first
       :key => natural.key(@b, @options) == @b_key
+      :matches => natural.matches(@b, @search, @options) == is_b_found
+      :bounds => natural.bounds(@search, @options) == @bounds
     }
 
     if not agrees { panic("a call disagrees with the keys") }
