@@ -1,11 +1,46 @@
-// The order, as the claims state it. Nothing here is compiled, so it reads each number as an exact
-// integer. It calls none of the package's code, so that one slip can't change both.
+// The order and the searches, as the claims state them. Nothing here is compiled, so it reads each
+// number as an exact integer. It calls none of the package's code, so that one slip can't change
+// both.
 
 part of natural
 
 spec fn natural_order(a: [u8], b: [u8], options: Options) -> Comparison {
   tie_break = decide(zeros_order(a, b, options.zeros), byte_order(a, b))
   decide(pieces_order(a, b, options.folding), tie_break)
+}
+
+spec fn is_match(text: [u8], search: Search, folding: Folding) -> Bool {
+  match search {
+    :any_spelling(other) => pieces_order(text, other, folding) == :same
+    :starts_with(start) => starts_with_pieces(text, start, folding)
+    :range(lower, upper) =>
+      lower_admits(lower, text, folding) and upper_admits(upper, text, folding)
+  }
+}
+
+spec fn lower_admits(end: LowerEnd, text: [u8], folding: Folding) -> Bool {
+  match end {
+    :open => true
+    :from(other) => pieces_order(text, other, folding) != :before
+  }
+}
+
+spec fn upper_admits(end: UpperEnd, text: [u8], folding: Folding) -> Bool {
+  match end {
+    :open => true
+    :to(other) => pieces_order(text, other, folding) != :after
+    :through(other) =>
+      pieces_order(text, other, folding) != :after or starts_with_pieces(text, other, folding)
+  }
+}
+
+spec fn starts_with_pieces(text: [u8], start: [u8], folding: Folding) -> Bool {
+  decreases start.size
+
+  if start.size == 0 { return true }
+  text.size > 0
+    and first_piece_order(text, start, folding) == :same
+    and starts_with_pieces(after_piece(text), after_piece(start), folding)
 }
 
 // The first pieces that differ decide, and a text that runs out is first.

@@ -22,6 +22,9 @@ pub type UpperEnd =
 
 // Says whether the search finds `text`.
 pub fn matches(text: Str, search: Search, options: Options = Options {}) -> Bool {
+  claim result == is_match(text, search, options.folding)
+  claim terminates
+
   ends = search.ends()
   not ends.is_below(text, options.folding) and not ends.is_above(text, options.folding)
 }
@@ -108,9 +111,18 @@ fn Ends.is_above(self, text: Str, folding: Folding) -> Bool {
 type Relation = before | same | continues | after
 
 fn relate_pieces(text: Str, other: Str, folding: Folding) -> Relation {
+  claim (result == :before) == (pieces_order(text, other, folding) == :before)
+  claim (result == :same) == (pieces_order(text, other, folding) == :same)
+  claim (result is :same | :continues) == starts_with_pieces(text, other, folding)
+  claim terminates
+
   var left = text, right = other
   while not left.is_empty() and not right.is_empty() {
+    invariant pieces_order(left, right, folding) == pieces_order(text, other, folding)
+    invariant starts_with_pieces(left, right, folding) == starts_with_pieces(text, other, folding)
+
     order = if left[0].is_digit() and right[0].is_digit() {
+      proof significant_digits_decide(left, right)
       compare_values(take_number(edit left), take_number(edit right))
     } else {
       compare_ints(take_rank(edit left, folding), take_rank(edit right, folding))
