@@ -34,6 +34,19 @@ spec fn upper_admits(end: UpperEnd, text: [u8], folding: Folding) -> Bool {
   }
 }
 
+// Says whether `text` is before the search's text, or its lower end, by pieces.
+spec fn is_short_of(text: [u8], search: Search, folding: Folding) -> Bool {
+  pieces_order(text, first_text(search), folding) == :before
+}
+
+// No text is before the empty one, so none is short of an open end.
+spec fn first_text(search: Search) -> Str {
+  match search {
+    :any_spelling(text) | :starts_with(text) | :range(:from(text), _) => text
+    :range(:open, _) => ""
+  }
+}
+
 spec fn starts_with_pieces(text: [u8], start: [u8], folding: Folding) -> Bool {
   decreases start.size
 

@@ -62,3 +62,25 @@ pub proof fn keys_agree_with_compare(a: Str, b: Str, options: Options) {
 
   key_bytes_sort(a, b, options)
 }
+
+// A text's key is within a search's bounds exactly when the text matches.
+pub proof fn bounds_agree_with_matches(text: Str, search: Search, options: Options) {
+  claim if key(text, options) returns text_key and bounds(search, options) returns within {
+    (within.low <= text_key < within.high) == matches(text, search, options)
+  }
+
+  search_is_a_range(text, search, options.folding)
+  bounds_bytes_sort(text, zeros_bytes(text, options.zeros) + text, search, options.folding)
+}
+
+// Bounds only differ if some text matches, so they're equal where nothing can.
+pub proof fn unequal_bounds_have_a_match(search: Search, options: Options) {
+  claim if bounds(search, options) returns within and within.low != within.high {
+    any text: Str { matches(text, search, options) }
+  }
+
+  search_is_a_range(first_text(search), search, options.folding)
+  bounds_bytes_sort(first_text(search), [], search, options.folding)
+  prove low_bytes(search, options.folding).less(high_bytes(search, options.folding))
+    == matches(first_text(search), search, options)
+}

@@ -14,6 +14,8 @@ part proofs/numbers
 part proofs/shared_start
 part proofs/key_order
 part proofs/key_size
+part proofs/ranges
+part proofs/bounds
 
 // No text can crash a call, though a custom fold still can.
 must not panic

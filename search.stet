@@ -35,6 +35,14 @@ pub data Bounds { low: List<u8>, high: List<u8> }
 // Returns the bounds of the matches among keys that were made with the same options. An open end
 // has a bound too. The low is never above the high, and they're equal if nothing can match.
 pub fn bounds(search: Search, options: Options = Options {}) -> Bounds {
+  spec lowest = low_bytes(search, options.folding)
+  spec highest = high_bytes(search, options.folding)
+  claim result.low == lowest and result.high == if highest.less(lowest) { lowest } else { highest }
+  claim result.low <= result.high
+  claim terminates
+
+  proof mark_is_the_last_byte(first_text(search), options.folding, end_of_pieces)
+
   ends = search.ends()
   low = pieces_and_mark(ends.lower, options.folding, end_of_pieces)
   high_mark = if ends.is_through { above_every_rank } else { above_end_of_pieces }
@@ -63,6 +71,11 @@ const above_every_rank: u8 = 0xff
 
 // Returns the first section of a key, ending with `mark`.
 fn pieces_and_mark(text: Str, folding: Folding, mark: u8) -> List<u8> {
+  claim result == marked_bytes(text, folding, mark)
+  claim terminates
+
+  proof mark_is_the_last_byte(text, folding, mark)
+
   var out = List<u8>()
   put_pieces(edit out, text, folding)
   out[out.size - 1] = mark
