@@ -9,6 +9,11 @@ spec fn natural_order(a: [u8], b: [u8], options: Options) -> Comparison {
   decide(pieces_order(a, b, options.folding), tie_break)
 }
 
+// This is what `sort` claims of its list.
+spec fn is_in_order(texts: [Text], options: Options) -> Bool {
+  every i in 1..texts.size { natural_order(texts[i], texts[i - 1], options) != :before }
+}
+
 spec fn is_match(text: [u8], search: Search, folding: Folding) -> Bool {
   match search {
     :any_spelling(other) => pieces_order(text, other, folding) == :same

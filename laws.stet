@@ -84,3 +84,25 @@ pub proof fn unequal_bounds_have_a_match(search: Search, options: Options) {
   prove low_bytes(search, options.folding).less(high_bytes(search, options.folding))
     == matches(first_text(search), search, options)
 }
+
+// A range never misses a text that sorts between its ends, however the three are spelled.
+pub proof fn range_holds_all_between_its_ends(
+  lower: Text,
+  text: Str,
+  upper: Text,
+  options: Options,
+) {
+  require not is_before(text, lower, options), not is_before(upper, text, options)
+  claim matches(text, :range(:from(lower), :to(upper)), options)
+  claim matches(text, :range(:from(lower), :through(upper)), options)
+
+  swapping_texts_reverses_the_answer(upper, text, options)
+}
+
+// A text is found by typing its first bytes, unless those end in a digit, whose number may go on.
+pub proof fn text_is_found_by_its_start(text: Str, start: Text, options: Options) {
+  require text.starts_with(start), start.size == 0 or not start[start.size - 1].is_digit()
+  claim matches(text, :starts_with(start), options)
+
+  shared_start_ties(text, start, options.folding)
+}

@@ -57,6 +57,30 @@ pub data Stretch { start: Size, end: Size }
 // If there are none, both positions are the count of texts that are before the search's text, or
 // its lower end, by pieces. In an unsorted list, the answer is some stretch of that list.
 pub fn find(texts: [Text], search: Search, options: Options = Options {}) -> Stretch {
+  claim result.start <= result.end <= texts.size
+  claim if is_in_order(texts, options) {
+    every i in 0..texts.size {
+      (result.start <= i < result.end) == is_match(texts[i], search, options.folding)
+    }
+  }
+
+  claim if is_in_order(texts, options) {
+    every i in 0..texts.size {
+      (i < result.start) == is_short_of(texts[i], search, options.folding)
+    }
+  }
+
+  claim terminates
+
+  proof if is_in_order(texts, options) { sorted_texts_are_partitioned(texts, search, options) }
+  prove every text in texts {
+    is_match(text, search, options.folding)
+      == (not is_short_of(text, search, options.folding)
+        and not is_past(text, search, options.folding))
+  } by {
+    search_is_a_range(text, search, options.folding)
+  }
+
   ends = search.ends()
   start = texts.partition_point(text => ends.is_below(text, options.folding))
   size = texts[start..].partition_point(text => not ends.is_above(text, options.folding))

@@ -34,3 +34,45 @@ proof fn start_is_not_after(text: [u8], start: [u8], folding: Folding) {
     start_is_not_after(after_piece(text), after_piece(start), folding)
   }
 }
+
+// In a sorted list, the texts that are short of a search come first, and those past it come last.
+proof fn sorted_texts_are_partitioned(texts: [Text], search: Search, options: Options) {
+  require is_in_order(texts, options)
+
+  spec folding = options.folding
+  claim every j in 0..texts.size {
+    every i in 0..j { keeps_sides(texts[i], texts[j], search, folding) }
+  }
+
+  prove every j in 0..texts.size {
+    every i in 0..j { keeps_sides(texts[i], texts[j], search, folding) }
+  } by {
+    sorted_texts_keep_sides(texts, i, j, search, options)
+  }
+}
+
+spec fn keeps_sides(earlier: [u8], later: [u8], search: Search, folding: Folding) -> Bool {
+  (is_short_of(earlier, search, folding) or not is_short_of(later, search, folding))
+    and (is_past(later, search, folding) or not is_past(earlier, search, folding))
+}
+
+proof fn sorted_texts_keep_sides(texts: [Text], i: Int, j: Int, search: Search, options: Options) {
+  require is_in_order(texts, options), 0 <= i <= j < texts.size
+  decreases j
+  claim keeps_sides(texts[i], texts[j], search, options.folding)
+
+  if i < j {
+    ordered_texts_keep_sides(texts[j - 1], texts[j], search, options)
+    sorted_texts_keep_sides(texts, i, j - 1, search, options)
+  }
+}
+
+// Each side of a search is a comparison of a key with a bound, and keys are in their texts' order.
+proof fn ordered_texts_keep_sides(a: [u8], b: [u8], search: Search, options: Options) {
+  require natural_order(b, a, options) != :before
+  claim keeps_sides(a, b, search, options.folding)
+
+  key_bytes_sort(b, a, options)
+  bounds_bytes_sort(a, zeros_bytes(a, options.zeros) + a, search, options.folding)
+  bounds_bytes_sort(b, zeros_bytes(b, options.zeros) + b, search, options.folding)
+}

@@ -29,3 +29,16 @@ proof fn first_pieces_match(a: [u8], b: [u8], size: Int, first: Int) {
   prove digit_count(a) < size and digit_count(a) == digit_count(b)
   prove a[..digit_count(a)] == b[..digit_count(b)]
 }
+
+proof fn shared_start_ties(text: [u8], start: [u8], folding: Folding) {
+  require text.starts_with(start), is_utf8(start)
+  require start.size == 0 or not '0' <= start[start.size - 1] <= '9'
+  decreases start.size
+  claim starts_with_pieces(text, start, folding)
+
+  if start.size > 0 {
+    first = if starts_with_digit(text) { digit_count(text) } else { utf8_width(text[0]) }
+    first_pieces_match(text, start, start.size, first)
+    shared_start_ties(text[first..], start[first..], folding)
+  }
+}
