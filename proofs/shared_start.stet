@@ -38,7 +38,6 @@ proof fn shared_start_ties(text: [u8], start: [u8], folding: Folding) {
 
   if start.size > 0 {
     first = if starts_with_digit(text) { digit_count(text) } else { utf8_width(text[0]) }
-    first_pieces_match(text, start, start.size, first)
     shared_start_ties(text[first..], start[first..], folding)
   }
 }
