@@ -1,6 +1,7 @@
 # natural
 A Stet package that orders text the way people expect, with "page9" before "page10". It compares
-texts directly, or turns them into keys of plain bytes that sort the same way.
+texts directly, or turns them into keys of plain bytes that sort the same way. It also searches a
+sorted list or an index of keys, by spelling, start or range.
 
 Add it with `stet add PATH/TO/THIS/FOLDER text/natural`, and then:
 
@@ -30,6 +31,9 @@ demo/main.stet is a longer example, with a file list and an index of part number
 | `is_before(a, b, options)` | Returns a Bool. |
 | `sort(edit texts, options)` | Sorts a list of Texts in place. It holds a key for each while it runs. |
 | `key(text, options)` | Returns a `List<u8>` that sorts as the text does. |
+| `matches(text, search, options)` | Says whether a [search](#searching) finds the text. |
+| `bounds(search, options)` | Returns a `low` and a `high` for searching stored keys. |
+| `find(texts, search, options)` | Returns the `start` and `end` of the matches in a sorted list of Texts. |
 
 Sort other items by key, as in `files.sort_by(file => natural.key(file.name))`. Passing `is_before`
 to `sort_with` gives the same order and needs no memory for keys, but each comparison reads its
@@ -46,6 +50,9 @@ The options can be left out.
 | | `:last` | 7, 07, 007 |
 | | `:ignored` | Zeros have no say, so the original bytes break the tie. |
 
+A custom fold replaces ASCII folding, so one that only maps "É" to "é" leaves "Z" before "a". It's
+never given an ASCII digit, and a digit that it returns is ordinary text.
+
 ## The order
 A text is a series of pieces: each run of ASCII digits is one whole number, of any length, and each
 other character is a piece by itself. Signs and points are just characters, so "1.5" is before "1.10".
@@ -58,6 +65,55 @@ other character is a piece by itself. Signs and points are just characters, so "
 
 It doesn't know any language's alphabet, or normalize Unicode, so "é" is after "z" unless your fold
 says otherwise.
+
+## Searching
+A search looks only at pieces, so leading zeros never count, and case counts only as the folding says.
+
+| Search | What it finds |
+|-|-|
+| `:any_spelling(text)` | The texts whose pieces all tie with its pieces. "Ab-010" finds "AB-10". |
+| `:starts_with(text)` | The texts whose first pieces tie with all of its pieces. "" finds every text. |
+| `:range(lower, upper)` | The texts that both ends admit. |
+
+| End | What it admits |
+|-|-|
+| `:open` (either) | Every text. |
+| `:from(text)` (lower) | Whatever isn't before the text by pieces. |
+| `:to(text)` (upper) | Whatever isn't after the text by pieces. |
+| `:through(text)` (upper) | Those, and whatever starts with the text, so through "C" includes "C-12". |
+
+**Numbers are whole,** so starts with "AB-1" finds "ab-01" and "AB-1x", but not "AB-10". A name that's
+typed only as far as the middle of a number may be missed.
+
+```stet
+import text/natural
+
+data Row { key: List<u8>, part: Text }
+
+fn main() {
+  var parts: List<Text> = ["AB-21", "ab-20", "AB-9", "AB-10-A", "AB-0010"]
+  Console.print("{natural.matches("AB-0010", :any_spelling("ab-10"))}")  // true
+
+  // An index. In a database, the filter is: WHERE key >= $low AND key < $high
+  index = parts.map(part => Row { key: natural.key(part), part })
+  bounds = natural.bounds(:range(:from("AB-10"), :to("AB-20")))
+  rows = index.filter(row => bounds.low <= row.key < bounds.high)
+  Console.print(rows.map(row => row.part).join(" "))  // ab-20 AB-10-A AB-0010
+
+  // A list, which has to be sorted under the same options.
+  natural.sort(edit parts)
+  found = natural.find(parts, :starts_with("ab-10"))
+  Console.print(parts[found.start..found.end].join(" "))  // AB-0010 AB-10-A
+}
+```
+
+- Search an index with `bounds`, under the options that made its keys. A range between two keys
+  misses other spellings of its ends, since keys also hold the tie-breaks. Both bounds are always
+  given, even for open ends, so one query serves every search.
+- A search that nothing can match, such as a backward range, isn't an error. Its bounds are equal.
+- If `find` has no matches, both positions are the count of texts that are before the search's text
+  by pieces. For a range, that's its lower end, or 0 if that's open.
+- On an unsorted list, `find` may be wrong, but it still returns a stretch of that list.
 
 ## Storing keys
 Keys aren't text, and they contain zero bytes, so keep them in a binary column, such as BLOB or
@@ -78,21 +134,32 @@ For all texts and options:
 - Two keys made with the same options compare just as their texts do.
 - A key is at most five times the size of its text, plus one byte.
 - `sort` puts the texts in that order, and loses or adds none.
+- `matches` finds just what the tables above say, as definition.stet states them.
+- A range holds every text that sorts between its ends, and a text is found by any start of its own
+  that doesn't end in a digit.
+- A text's key is within a search's bounds exactly when the text matches. The low is never above the
+  high, and they're equal just if nothing can match.
+- In a sorted list, `find` gives every match and nothing else, and the texts ahead of its stretch
+  are just those before the search's text or lower end by pieces. In any list, it gives a stretch of
+  that list.
 - The one function that calls a custom fold is never given an ASCII digit.
-- No call panics, and every call of `compare`, `is_before`, `sort` and `key` comes to an end.
+- No call panics, and every call of `compare`, `is_before`, `sort`, `key`, `matches`, `bounds` and
+  `find` comes to an end.
 
 These suppose that memory doesn't run out, that Stet's standard library keeps its own claims, and
 that a custom fold returns. One that panics or hangs takes the call with it. laws.stet has the claims
 that relate several calls.
 
 ## What's only tested
-- Time is linear in the text, if a custom fold takes constant time. The tests use texts of millions
-  of bytes, including ones that differ by case alone, and test/growth.stet checks that a text 1,000
-  times as long costs at most 50 times as much for each byte. bench/main.stet, which is run by hand,
-  times texts of 100 MB, each of which takes a few seconds at most.
+- Comparing, matching, and making keys and bounds take time linear in the texts, if a custom fold
+  takes constant time. test/growth.stet checks that a text 1,000 times as long costs at most 50 times
+  as much for each byte, even where texts differ by case alone. The tests also compare texts of
+  millions of bytes, and make their keys. bench/main.stet, which is run by hand, times texts of
+  100 MB, each of which takes a few seconds at most.
 - A long text doesn't stall `sort`. The same script holds a list 1,000 times as large to that limit.
+- `find` looks at a logarithmic number of texts. A test counts at most 18 in a list of 256.
 - The encoding stays the same from one version to the next. tests/key_format.tests pins the keys of
   every character, of counts of digits and zeros, and of short texts under each option.
 - Leaving out the options gives the defaults above, and `.then(next)` only breaks a tie.
-- definition.stet says what this page does. The tests check `compare` and `key` against examples and
-  a separate, plain model.
+- definition.stet says what this page does. The tests check `compare`, `key` and the searches
+  against examples and a separate, plain model.

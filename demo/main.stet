@@ -1,5 +1,5 @@
-// A program that uses the package: a file browser that compares names directly, and a warehouse
-// that indexes its part numbers by key.
+// A program that uses the package: a file browser that sorts names and jumps to one, and a
+// warehouse that indexes its part numbers by key and searches the index.
 import codec
 import natural { Options }
 import unicode
@@ -8,8 +8,13 @@ fn list_folder() {
   var names: List<Text> = ["page10.txt", "Été 10.jpg", "Page2.txt", "été 9.jpg", "page9.txt"]
 
   // The default only folds A to Z, and these names need more.
-  natural.sort(edit names, Options { folding: :custom(unicode.fold_char) })
+  options = Options { folding: :custom(unicode.fold_char) }
+  natural.sort(edit names, options)
   Console.print(names.join(", "))
+
+  // To jump to a name, use `start`. If nothing matches, that's where the name would go.
+  found = natural.find(names, :starts_with("ÉTÉ"), options)
+  Console.print("ÉTÉ is at {found.start}: {names[found.start..found.end].join(", ")}")
 }
 
 data Row { key: List<u8>, part_number: Text }
@@ -26,6 +31,11 @@ fn list_parts() {
   for row in index {
     Console.print("{row.part_number.pad_end(5)} {codec.hex(row.key)}")
   }
+
+  // It would do this filter too, and the same query serves every search.
+  bounds = natural.bounds(:any_spelling("m08"), options)
+  rows = index.filter(row => bounds.low <= row.key < bounds.high)
+  Console.print("m08 is {rows.map(row => row.part_number).join(", ")}")
 }
 
 fn main() {
