@@ -1,13 +1,18 @@
 # Notes
 
 ## Open questions
-None.
+- With separators ignored, should one between two digits join them, so that "12-34" is a spelling of
+  "1234"? The ticket says "as if its separators weren't there", and none of its cases has one there.
+  Joining would put "AB-9-1" after "AB-10", and "1-10" after "2-1", which breaks rule 1. So the
+  separator still ends the number. Changing that later would mean making those indexes again.
 
 ## Rules that must always hold
-1. Numbers sort by their value, however long they are: "page9" is before "page10".
+1. Numbers sort by their value, however long they are: "page9" is before "page10". Each run of
+   digits is a number of its own under every option, so "page9-1" is before "page10" too.
 2. Under fixed options, any two texts have one order, and it's transitive, so a sort or an index
    can rely on it.
-3. Only identical texts compare as the same, and only identical texts share a key.
+3. Only identical texts compare as the same, and only identical texts share a key. That includes
+   texts that differ only in ignored separators.
 4. Two keys made with the same options compare just as their texts do.
 5. No text makes a comparison, a key, a match or a search's bounds take more than linear time, or
    crash.
@@ -19,6 +24,8 @@ None.
 9. The order and every key's bytes stay as they are, so an index that's already stored can be
    searched as it is.
 10. A custom fold is never given an ASCII digit.
+11. With separators ignored, a space, "-" or "_" does nothing but end a number and break the last
+    tie, in a text or in a search's own texts. No other character is ignored.
 
 ## Other rules
 - Leading zeros only break ties, so "v1a" is before "v01b" under every option, and they never count
@@ -26,3 +33,5 @@ None.
 - A digit that a custom fold returns is ordinary text. It sorts after every number, and before ":",
   and a search never takes it for a number.
 - A custom fold replaces ASCII folding, which leaves room for a Turkish fold of "I" to "ı".
+- A character is a separator by what it is before folding. A custom fold isn't given an ignored one,
+  and one that it returns is ordinary text.
