@@ -132,3 +132,13 @@ test short_texts_fingerprint {
   :custom(unruly_fold), :last    => "e89b0e6731d6fc5d"
   :custom(unruly_fold), :ignored => "55efc2e620dd37b6"
 }
+
+fn separated_texts_fingerprint(options: Options) -> Text {
+  fingerprint(all_texts("01aA -_", 4), options)
+}
+
+test separated_texts_fingerprint {
+  Options {}                                => "7ae200e1bc081079"
+  Options { folding: :exact, zeros: :last } => "39d34c9e04f5efef"
+  Options { folding: :custom(unruly_fold), zeros: :ignored } => "683604d21889f956"
+}
