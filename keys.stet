@@ -4,7 +4,7 @@
 //    digits. A zero byte ends the section, and is lower than any rank's first byte.
 // 2. Each number's count of leading zeros, unless they're ignored. This only matters when the first
 //    sections are identical, and then both keys have as many counts, so it needs no end mark.
-// 3. The original text.
+// 3. The original text, with all its separators.
 //
 // People store keys, so a change to these bytes breaks their indexes. tests/key_format.tests pins
 // them.
@@ -24,19 +24,23 @@ pub fn key(text: Str, options: Options = Options {}) -> List<u8> {
 
   var out = List<u8>()
   out.reserve(2 * text.size + 16)  // Most keys fit in this.
-  put_pieces(edit out, text, options.folding)
+  put_pieces(edit out, text, options)
   if options.zeros != :ignored { put_zeros(edit out, text, options.zeros) }
   out.extend(text)
   out
 }
 
-fn put_pieces(edit out: List<u8>, text: Str, folding: Folding) {
-  claim out == old out + pieces_bytes(text, folding)
+fn put_pieces(edit out: List<u8>, text: Str, options: Options) {
+  claim out == old out + pieces_bytes(text, options.folding)
   claim terminates
 
   var rest = text
-  while not rest.is_empty() {
-    invariant out + pieces_bytes(rest, folding) == old out + pieces_bytes(text, folding)
+  loop {
+    invariant out + pieces_bytes(rest, options.folding)
+      == old out + pieces_bytes(text, options.folding)
+
+    skip_ignored(edit rest, options.separators)
+    if rest.is_empty() { break }
 
     if rest[0].is_digit() {
       number = take_number(edit rest)
@@ -44,7 +48,7 @@ fn put_pieces(edit out: List<u8>, text: Str, folding: Folding) {
       put_count(edit out, number.significant.size)
       out.extend(number.significant)
     } else {
-      put_rank(edit out, take_rank(edit rest, folding))
+      put_rank(edit out, take_rank(edit rest, options.folding))
     }
   }
 

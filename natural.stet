@@ -1,8 +1,9 @@
 // Orders text the way that people expect, with "page9" before "page10".
 //
 // A text is read as a series of pieces. Each run of ASCII digits is one piece, a whole number of
-// any length, and so is each other character. The first pieces that differ decide the order. If
-// none do, leading zeros decide, and then the original bytes, so only identical texts are the same.
+// any length, and so is each other character, unless it's an ignored separator. The first pieces
+// that differ decide the order. If none do, leading zeros decide, and then the original bytes, so
+// only identical texts are the same.
 
 pub module
 
@@ -39,7 +40,18 @@ pub type LeadingZeros =
   | last     // "7", "07", "007"
   | ignored  // The original bytes break the tie.
 
-pub data Options { folding: Folding = :ascii, zeros: LeadingZeros = :first }
+// What becomes of each space, "-" and "_" that a text has before it's folded.
+pub type Separators =
+  | counted  // It's a piece, like any other character.
+  // It's no piece, so "AB-20" is a spelling of "AB20". It still ends a number, so "9-1" is two
+  // numbers, and is before "10".
+  | ignored
+
+pub data Options {
+  folding: Folding = :ascii,
+  zeros: LeadingZeros = :first,
+  separators: Separators = :counted,
+}
 
 // Says where `a` falls in relation to `b`.
 pub fn compare(a: Str, b: Str, options: Options = Options {}) -> Comparison {
@@ -50,10 +62,14 @@ pub fn compare(a: Str, b: Str, options: Options = Options {}) -> Comparison {
   proof shared_pieces_tie(a, b, start, options)
 
   var left = a[start..], right = b[start..], by_zeros = Comparison.same
-  while not left.is_empty() and not right.is_empty() {
+  loop {
     invariant pieces_order(left, right, options.folding) == pieces_order(a, b, options.folding)
     invariant decide(by_zeros, zeros_order(left, right, options.zeros))
       == zeros_order(a, b, options.zeros)
+
+    skip_ignored(edit left, options.separators)
+    skip_ignored(edit right, options.separators)
+    if left.is_empty() or right.is_empty() { break }
 
     order = if left[0].is_digit() and right[0].is_digit() {
       proof significant_digits_decide(left, right)
@@ -114,6 +130,14 @@ fn shared_pieces_size(a: Str, b: Str) -> Size {
   var size = a.common_prefix(b).size
   while size > 0 and a[size - 1].is_digit() { size -= 1 }
   size
+}
+
+const separator_chars = ascii_set(" -_")
+
+// Removes the ignored separators at the start of `rest`, which then starts with a piece or is
+// empty.
+fn skip_ignored(edit rest: Str, separators: Separators) {
+  if separators == :ignored { rest = rest.trim_start_chars(separator_chars) }
 }
 
 // A run of digits. It's never converted to an integer, so it can be of any length. Zero has no

@@ -1,5 +1,5 @@
-// Searches. They look only at pieces, so leading zeros never count, and case counts only as the
-// folding says.
+// Searches. They look only at pieces, so leading zeros never count, and case and separators count
+// only as the options say.
 
 part of natural
 
@@ -26,7 +26,7 @@ pub fn matches(text: Str, search: Search, options: Options = Options {}) -> Bool
   claim terminates
 
   ends = search.ends()
-  not ends.is_below(text, options.folding) and not ends.is_above(text, options.folding)
+  not ends.is_below(text, options) and not ends.is_above(text, options)
 }
 
 // A search's matches have the keys that are at least `low` and less than `high`.
@@ -44,9 +44,9 @@ pub fn bounds(search: Search, options: Options = Options {}) -> Bounds {
   proof mark_is_the_last_byte(first_text(search), options.folding, end_of_pieces)
 
   ends = search.ends()
-  low = pieces_and_mark(ends.lower, options.folding, end_of_pieces)
+  low = pieces_and_mark(ends.lower, options, end_of_pieces)
   high_mark = if ends.is_through { above_every_rank } else { above_end_of_pieces }
-  high = pieces_and_mark(ends.upper, options.folding, high_mark)
+  high = pieces_and_mark(ends.upper, options, high_mark)
   if high < low { Bounds { low, high: low } } else { Bounds { low, high } }
 }
 
@@ -82,8 +82,8 @@ pub fn find(texts: [Text], search: Search, options: Options = Options {}) -> Str
   }
 
   ends = search.ends()
-  start = texts.partition_point(text => ends.is_below(text, options.folding))
-  size = texts[start..].partition_point(text => not ends.is_above(text, options.folding))
+  start = texts.partition_point(text => ends.is_below(text, options))
+  size = texts[start..].partition_point(text => not ends.is_above(text, options))
   Stretch { start, end: start + size }
 }
 
@@ -94,14 +94,14 @@ const above_end_of_pieces: u8 = 1
 const above_every_rank: u8 = 0xff
 
 // Returns the first section of a key, ending with `mark`.
-fn pieces_and_mark(text: Str, folding: Folding, mark: u8) -> List<u8> {
-  claim result == marked_bytes(text, folding, mark)
+fn pieces_and_mark(text: Str, options: Options, mark: u8) -> List<u8> {
+  claim result == marked_bytes(text, options.folding, mark)
   claim terminates
 
-  proof mark_is_the_last_byte(text, folding, mark)
+  proof mark_is_the_last_byte(text, options.folding, mark)
 
   var out = List<u8>()
-  put_pieces(edit out, text, folding)
+  put_pieces(edit out, text, options)
   out[out.size - 1] = mark
   out
 }
@@ -130,13 +130,13 @@ fn Search.ends(self) -> Ends {
 }
 
 // Says whether `text` falls short of the lower end.
-fn Ends.is_below(self, text: Str, folding: Folding) -> Bool {
-  relate_pieces(text, @lower, folding) == :before
+fn Ends.is_below(self, text: Str, options: Options) -> Bool {
+  relate_pieces(text, @lower, options) == :before
 }
 
 // Says whether `text` is past the upper end.
-fn Ends.is_above(self, text: Str, folding: Folding) -> Bool {
-  match relate_pieces(text, @upper, folding) {
+fn Ends.is_above(self, text: Str, options: Options) -> Bool {
+  match relate_pieces(text, @upper, options) {
     :before | :same => false
     :continues => not @is_through
     :after => true
@@ -147,22 +147,28 @@ fn Ends.is_above(self, text: Str, folding: Folding) -> Bool {
 // all of its pieces and has more, and it's only `after` if some piece is higher.
 type Relation = before | same | continues | after
 
-fn relate_pieces(text: Str, other: Str, folding: Folding) -> Relation {
-  claim (result == :before) == (pieces_order(text, other, folding) == :before)
-  claim (result == :same) == (pieces_order(text, other, folding) == :same)
-  claim (result is :same | :continues) == starts_with_pieces(text, other, folding)
+fn relate_pieces(text: Str, other: Str, options: Options) -> Relation {
+  claim (result == :before) == (pieces_order(text, other, options.folding) == :before)
+  claim (result == :same) == (pieces_order(text, other, options.folding) == :same)
+  claim (result is :same | :continues) == starts_with_pieces(text, other, options.folding)
   claim terminates
 
   var left = text, right = other
-  while not left.is_empty() and not right.is_empty() {
-    invariant pieces_order(left, right, folding) == pieces_order(text, other, folding)
-    invariant starts_with_pieces(left, right, folding) == starts_with_pieces(text, other, folding)
+  loop {
+    invariant pieces_order(left, right, options.folding)
+      == pieces_order(text, other, options.folding)
+    invariant starts_with_pieces(left, right, options.folding)
+      == starts_with_pieces(text, other, options.folding)
+
+    skip_ignored(edit left, options.separators)
+    skip_ignored(edit right, options.separators)
+    if left.is_empty() or right.is_empty() { break }
 
     order = if left[0].is_digit() and right[0].is_digit() {
       proof significant_digits_decide(left, right)
       compare_values(take_number(edit left), take_number(edit right))
     } else {
-      compare_ints(take_rank(edit left, folding), take_rank(edit right, folding))
+      compare_ints(take_rank(edit left, options.folding), take_rank(edit right, options.folding))
     }
 
     if order == :before { return :before }

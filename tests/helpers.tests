@@ -23,6 +23,11 @@ pub fn expect_match(text: Str, search: Search, options: Options, expected: Bool)
   expect (text, search, is_within) == (text, search, expected)
 }
 
+// Expects the search to find each of `found`, and none of `missed`.
+pub fn expect_finds(search: Search, found: [Str], missed: [Str], options: Options = Options {}) {
+  for text in found + missed { expect_match(text, search, options, found.has(text)) }
+}
+
 pub fn compare_keys(a: [u8], b: [u8]) -> Comparison {
   if a < b { :before } else if a == b { :same } else { :after }
 }

@@ -2,17 +2,12 @@ import natural { LeadingZeros, Options, Search, Stretch }
 import sim
 import tasks
 import unicode
-import ./helpers { all_options, expect_match }
+import ./helpers { all_options, expect_finds }
 
 const stock: List<Text> = [
   "AB-9", "AB-0010", "AB-10", "ab-10", "AB-10-A", "AB-15", "AB-020", "AB-20", "ab-20", "AB-20-A",
   "AB-21", "AB-100", "ABC-1",
 ]
-
-// Expects the search to find each of `found`, and none of `missed`.
-fn expect_finds(search: Search, found: [Str], missed: [Str], options: Options = Options {}) {
-  for text in found + missed { expect_match(text, search, options, found.has(text)) }
-}
 
 // Expects the search to find just the stock from `start` to `end`.
 fn expect_stock(search: Search, start: Size, end: Size) {

@@ -1,0 +1,133 @@
+import natural { LeadingZeros, Options, Search, Stretch }
+import ./helpers { expect_ascending, expect_finds }
+
+const ignoring = Options { separators: :ignored }
+
+const stock: List<Text> = ["AB_5", "ab-9", "AB 20", "AB30", "AB-100"]
+
+// Expects the texts to be in order directly and by key, and `sort` to give them back as they are.
+fn expect_sorted(texts: [Text], options: Options = ignoring) {
+  expect_ascending(texts.map(text => text[..]), options)
+
+  var sorted = texts.reversed()
+  natural.sort(edit sorted, options)
+  expect sorted == texts
+}
+
+// Expects the search to find just the stock from `start` to `end`.
+fn expect_stock(search: Search, start: Size, end: Size) {
+  texts = stock.map(text => text[..])
+  expect_finds(search, texts[start..end], texts[..start] + texts[end..], ignoring)
+  expect natural.find(stock, search, ignoring) == Stretch { start, end }
+}
+
+test "with separators ignored, what follows them decides" {
+  expect_sorted(stock)
+  expect_sorted(["Dean", "de-la-Cruz", "Devon", "De Witt"])
+}
+
+// Each call has its own default, and the proofs are only about the options that it ends up with.
+test "with no options, every call counts separators" {
+  ascending: List<Text> = ["AB 20", "ab-9", "AB-100", "AB30", "AB_5"]
+  expect_sorted(ascending, Options {})
+  expect natural.compare("AB 20", "ab-9") == :before
+  expect natural.is_before("AB 20", "ab-9")
+  expect natural.key("AB 20") < natural.key("ab-9")
+
+  var sorted = copy stock
+  natural.sort(edit sorted)
+  expect sorted == ascending
+
+  search = Search.range(:from("AB-9"), :to("AB-30"))
+  expect not natural.matches("AB 20", search)
+  expect natural.bounds(search) == natural.bounds(search, Options { separators: :counted })
+  expect natural.find(ascending, search) == Stretch { start: 1, end: 2 }
+}
+
+test "a search ignores the separators in its own texts too" {
+  expect_stock(:range(:from("AB-9"), :to("AB-30")), 1, 4)
+  expect_stock(:any_spelling("ab20"), 2, 3)
+  expect_stock(:starts_with("a b"), 0, 5)
+  expect_stock(:any_spelling("A-B 031"), 4, 4)
+  expect_stock(:range(:from("_ab 9_"), :through("a-b-")), 1, 5)
+}
+
+test "separators are ignored at either end, and in runs" {
+  expect_finds(:any_spelling("AB10"), ["  ab -_ 010 ", "-A-B10_"], [], ignoring)
+}
+
+test "points, slashes, tabs and other dashes still count" {
+  expect_finds(:any_spelling("AB10"), [], ["AB.10", "AB/10", "AB\t10", "AB\u{2013}10"], ignoring)
+}
+
+test "just three characters are separators" {
+  var separators = ""
+  for point in 0..=0x10_ffff {
+    char = Char.of(u32(point)) else continue
+    if natural.matches("{char}", :any_spelling(""), ignoring) { separators.push_char(char) }
+  }
+
+  expect separators == " -_"
+}
+
+test "starts with still takes numbers whole" {
+  expect_finds(:starts_with("AB-1"), ["ab1x"], ["AB10"], ignoring)
+}
+
+test "a text of separators alone is a spelling of the empty text" {
+  expect_finds(:starts_with("-"), ["", "a"], [], ignoring)
+  expect_finds(:any_spelling("- _"), [""], ["a"], ignoring)
+  expect_sorted(["", "__", "!"])
+  expect_sorted(["!", "__"], Options {})
+}
+
+test "case can count while separators don't" {
+  expect_finds(:any_spelling("ab10"), ["ab-10"], ["AB-10"], Options { ..ignoring, folding: :exact })
+}
+
+fn make_and_hide_separators(char: Char) -> Char {
+  match char {
+    '.' => '-'
+    '_' => 'x'
+    else => char
+  }
+}
+
+test "a character is a separator by what it is before folding" {
+  options = Options { ..ignoring, folding: :custom(make_and_hide_separators) }
+  expect_finds(:any_spelling("ab"), ["a_b"], ["a.b"], options)
+  expect_finds(:any_spelling("axb"), [], ["a_b"], options)
+}
+
+fn trip_on_separator(char: Char) -> Char {
+  if char is ' ' | '-' | '_' { panic("a fold is never given an ignored separator") } else { char }
+}
+
+test "a custom fold isn't given an ignored separator" {
+  options = Options { ..ignoring, folding: :custom(trip_on_separator) }
+  expect_sorted(["-", " a_", "a-b"], options)
+  expect_finds(:starts_with("_a "), ["a-b"], ["-"], options)
+}
+
+test "leading zeros decide before separators do" {
+  expect_sorted(["A_007", "A 07", "A-7"], Options { ..ignoring, zeros: :first })
+  expect_sorted(["A-7", "A 07", "A_007"], Options { ..ignoring, zeros: :last })
+  expect_sorted(["A 07", "A-7", "A_007"], Options { ..ignoring, zeros: :ignored })
+}
+
+test "a run of separators can be of any length" {
+  expect_sorted(["a1", "a{"_".repeat(1_000_000)}2", "a10"])
+}
+
+test "the original bytes break a tie between separators, so only identical texts are the same" {
+  options = Options { ..ignoring, zeros: each(LeadingZeros.all) }
+  expect_sorted(["AB 20", "AB-20", "AB20", "AB20-", "AB_20", "ab 20"], options)
+}
+
+test "a separator between digits still ends a number, so numbers still sort by value" {
+  expect_sorted(["AB9", "AB-9-1", "AB 10", "AB91"])
+  expect_sorted(["1-9", "1 10", "2_1", "10-0"])
+  expect_sorted(["1-02", "1 2", "1_3"])
+  expect_finds(:any_spelling("1-2"), ["1 2", "01_-_02 "], ["12", "1.2"], ignoring)
+  expect_finds(:starts_with("AB-1-"), ["AB-1-2", "ab1"], ["AB12"], ignoring)
+}
