@@ -1,4 +1,4 @@
-import natural { Comparison, Folding, LeadingZeros, Options, Search }
+import natural { Comparison, Folding, LeadingZeros, Options, Search, Separators }
 import unicode
 
 // Expects each text to be before all the later ones, and the same as itself, directly and by key.
@@ -48,7 +48,14 @@ pub fn unruly_fold(char: Char) -> Char {
 
 pub fn all_options() -> List<Options> {
   foldings: List<Folding> = [:exact, :ascii, :custom(unicode.fold_char), :custom(unruly_fold)]
-  foldings.flat_map(folding => LeadingZeros.all.map(zeros => Options { folding, zeros }))
+  var all = List<Options>()
+  for folding in foldings {
+    for zeros in LeadingZeros.all {
+      for separators in Separators.all { all.push(Options { folding, zeros, separators }) }
+    }
+  }
+
+  all
 }
 
 // Random text seldom ties or has long numbers, so tests build theirs from these.
@@ -61,6 +68,8 @@ pub table Fragment | spelling: Str {
   nul              | "\0"
   slash            | "/"
   colon            | ":"
+  space            | " "
+  hyphen           | "-"
   underscore       | "_"
   small_a          | "a"
   capital_a        | "A"

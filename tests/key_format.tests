@@ -79,6 +79,13 @@ test "a custom fold's characters take the place of the text's, in the first sect
   expect_key("a07１", options, "32" + "310137" + "33", "fe")
 }
 
+test "ignored separators are only in a key's last section" {
+  options = Options { separators: :ignored }
+  expect_key(" A-_007 ", options, "63" + "310137", "fd")
+  expect_key("1-02", options, "310131" + "310132", "ff" + "fe")
+  expect_key("- _", options, "", "")
+}
+
 // The tests below cover far more keys than could be written out, so that a change can't fall
 // between two of the examples above.
 

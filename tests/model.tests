@@ -4,7 +4,7 @@ import ./helpers { Fragment, all_options, all_texts, compare_keys, expect_match,
 
 type Piece = number(Text) | other(Char)
 
-fn pieces(text: Str) -> List<Piece> {
+fn pieces(text: Str, options: Options) -> List<Piece> {
   var found = List<Piece>()
   for char in text.chars {
     if char is not '0'..='9' {
@@ -16,6 +16,8 @@ fn pieces(text: Str) -> List<Piece> {
     }
   }
 
+  // The numbers have been read by now, so this doesn't join any.
+  if options.separators == :ignored { found.retain(piece => piece is not :other(' ' | '-' | '_')) }
   found
 }
 
@@ -41,7 +43,11 @@ fn weigh_zeros(piece: Piece, options: Options) -> Int {
 
 // Texts sort as these do.
 fn levels(text: Str, width: Int, options: Options) -> (List<(Int, Text)>, List<Int>, Text) {
-  (weights(text, width, options), pieces(text).map(piece => weigh_zeros(piece, options)), text)
+  (
+    weights(text, width, options),
+    pieces(text, options).map(piece => weigh_zeros(piece, options)),
+    text,
+  )
 }
 
 fn model_compare(a: Str, b: Str, options: Options) -> Comparison {
@@ -71,14 +77,14 @@ test "texts with a shared start compare as in the model" (
 }
 
 test "all short texts compare as in the model" {
-  texts = all_texts("01aA.", 3)
+  texts = all_texts(each("01aA.", "01a-_"), 3)
   for a in texts {
     for b in texts { expect_as_model(a, b) }
   }
 }
 
 fn weights(text: Str, width: Int, options: Options) -> List<(Int, Text)> {
-  pieces(text).map(piece => weigh(piece, width, options))
+  pieces(text, options).map(piece => weigh(piece, width, options))
 }
 
 // Says whether `text` is before `other` by pieces.
@@ -169,6 +175,6 @@ test "searches among texts with a shared start find what they do in the model" (
 
 test "all searches of short texts find what they do in the model" {
   options = each(all_options())
-  texts = all_texts("01aA\0", 2)
+  texts = all_texts(each("01aA\0", "01a-"), 2)
   for search in all_searches(texts) { expect_search_as_model(search, texts, options) }
 }
