@@ -1,6 +1,6 @@
 // Times sorts of a million names, and single calls on huge texts of awkward shapes. Build it with
 // optimization. If the work is linear, each shape's time per byte is about the same at both sizes.
-import natural { Options, Search }
+import natural { Options, Search, Separators }
 import random
 import unicode
 
@@ -28,8 +28,8 @@ fn time_sorts(prefix: Str) {
 }
 
 // The two units have to tie, so that a comparison reads both texts to the end.
-fn time_huge(a_unit: Str, b_unit: Str) {
-  options = Options { folding: :custom(unicode.fold_char) }
+fn time_huge(a_unit: Str, b_unit: Str, separators: Separators = :counted) {
+  options = Options { folding: :custom(unicode.fold_char), separators }
   for size in [10_000_000, 100_000_000] {
     repeats = size / a_unit.size
     (a, b) = (a_unit.repeat(repeats) + "9", b_unit.repeat(repeats) + "10")
@@ -69,4 +69,5 @@ fn main() {
   time_sorts("M")
   time_sorts("photos/2026/summer holiday/IMG_")
   for (a, b) in [("7", "7"), ("0", "00"), ("a", "A"), ("1.", "01."), ("é", "É")] { time_huge(a, b) }
+  for (a, b) in [("_", "-"), ("a-", "A"), ("1-", "01_")] { time_huge(a, b, :ignored) }
 }

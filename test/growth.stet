@@ -17,8 +17,8 @@ const max_ratio = 50
 // A busy machine can slow any one try, but quadratic work is slow in all of them.
 const tries = 5
 
-// Two texts, with each # standing for its unit repeated. They tie until their ends, if the folding
-// lets them. Where they start with "1" and "01", there's no shared start to skip.
+// Two texts, with each # standing for its unit repeated. They tie until their ends, if the options
+// let them. Where they start with "1" and "01", there's no shared start to skip.
 table Shape          | a: Str | a_unit: Str | b: Str  | b_unit: Str {
   same_text          | "#"    | "a1"        | "#"     | "a1"
   shared_start       | "#9"   | "1a"        | "#10"   | "1a"
@@ -32,6 +32,9 @@ table Shape          | a: Str | a_unit: Str | b: Str  | b_unit: Str {
   case_and_zeros     | "#"    | "a1"        | "#"     | "A01"
   wide_case          | "#9"   | "é"         | "#10"   | "É"
   case_of_two_widths | "#"    | "k"         | "#"     | "\u{212a}"
+  long_separators    | "a#9"  | "_"         | "a#10"  | "- "
+  many_separators    | "#9"   | "a"         | "#10"   | "a-"
+  separated_numbers  | "#9"   | "1-"        | "#10"   | "01_ "
 }
 
 type Pair {
@@ -127,7 +130,10 @@ fn grows_in_step(time_short_calls: fn() -> Duration, time_long_call: fn() -> Dur
 
 fn all_options() -> List<Options> {
   foldings: List<Folding> = [:exact, :ascii, :custom(unicode.fold_char)]
-  foldings.flat_map(folding => LeadingZeros.all.map(zeros => Options { folding, zeros }))
+  counting = foldings.flat_map(folding => LeadingZeros.all.map(zeros => Options { folding, zeros }))
+
+  // Separators are skipped in the same way under every folding and rule for zeros.
+  counting + [Options { separators: :ignored }]
 }
 
 fn all_list_shapes() -> List<ListShape> {

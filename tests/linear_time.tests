@@ -2,7 +2,7 @@
 // would run far past the test's time limit.
 import natural { Folding, LeadingZeros, Options }
 import unicode
-import ./helpers { all_options }
+import ./helpers { all_options, expect_match }
 
 fn expect_before(a: Str, b: Str, options: Options) {
   expect natural.is_before(a, b, options)
@@ -18,6 +18,17 @@ test "texts of a million pieces or digits are quick under all options" {
   a = "1-{a_unit.repeat(1_000_000)}9"
   b = "{b_start}{b_unit.repeat(1_000_000)}10"
   for options in all_options() { expect_before(a, b, options) }
+}
+
+test "texts with a million ignored separators are quick" {
+  set_time_limit(120s)
+  (a_unit, b_unit) = each(("_", "- "), ("b", "b-"), ("1-", "01_ "))
+  (a, b) = (a_unit.repeat(1_000_000), b_unit.repeat(1_000_000))
+  options = Options { zeros: each(LeadingZeros.all), separators: :ignored }
+
+  expect_before("{a}9", "{b}10", options)
+  expect_before("{b}9", "{a}10", options)
+  expect_match(a, :any_spelling(b), options, true)
 }
 
 test "texts of a million characters that differ by case alone are quick" {
