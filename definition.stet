@@ -5,8 +5,8 @@
 part of natural
 
 spec fn natural_order(a: [u8], b: [u8], options: Options) -> Comparison {
-  tie_break = decide(zeros_order(a, b, options.zeros), byte_order(a, b))
-  decide(pieces_order(a, b, options.folding), tie_break)
+  tie_break = decide(zeros_order(a, b, options), byte_order(a, b))
+  decide(pieces_order(a, b, options), tie_break)
 }
 
 // This is what `sort` claims of its list.
@@ -14,34 +14,34 @@ spec fn is_in_order(texts: [Text], options: Options) -> Bool {
   every i in 1..texts.size { natural_order(texts[i], texts[i - 1], options) != :before }
 }
 
-spec fn is_match(text: [u8], search: Search, folding: Folding) -> Bool {
+spec fn is_match(text: [u8], search: Search, options: Options) -> Bool {
   match search {
-    :any_spelling(other) => pieces_order(text, other, folding) == :same
-    :starts_with(start) => starts_with_pieces(text, start, folding)
+    :any_spelling(other) => pieces_order(text, other, options) == :same
+    :starts_with(start) => starts_with_pieces(text, start, options)
     :range(lower, upper) =>
-      lower_admits(lower, text, folding) and upper_admits(upper, text, folding)
+      lower_admits(lower, text, options) and upper_admits(upper, text, options)
   }
 }
 
-spec fn lower_admits(end: LowerEnd, text: [u8], folding: Folding) -> Bool {
+spec fn lower_admits(end: LowerEnd, text: [u8], options: Options) -> Bool {
   match end {
     :open => true
-    :from(other) => pieces_order(text, other, folding) != :before
+    :from(other) => pieces_order(text, other, options) != :before
   }
 }
 
-spec fn upper_admits(end: UpperEnd, text: [u8], folding: Folding) -> Bool {
+spec fn upper_admits(end: UpperEnd, text: [u8], options: Options) -> Bool {
   match end {
     :open => true
-    :to(other) => pieces_order(text, other, folding) != :after
+    :to(other) => pieces_order(text, other, options) != :after
     :through(other) =>
-      pieces_order(text, other, folding) != :after or starts_with_pieces(text, other, folding)
+      pieces_order(text, other, options) != :after or starts_with_pieces(text, other, options)
   }
 }
 
 // Says whether `text` is before the search's text, or its lower end, by pieces.
-spec fn is_short_of(text: [u8], search: Search, folding: Folding) -> Bool {
-  pieces_order(text, first_text(search), folding) == :before
+spec fn is_short_of(text: [u8], search: Search, options: Options) -> Bool {
+  pieces_order(text, first_text(search), options) == :before
 }
 
 // No text is before the empty one, so none is short of an open end.
@@ -52,21 +52,26 @@ spec fn first_text(search: Search) -> Str {
   }
 }
 
-spec fn starts_with_pieces(text: [u8], start: [u8], folding: Folding) -> Bool {
+spec fn starts_with_pieces(text: [u8], start: [u8], options: Options) -> Bool {
   decreases start.size
 
-  if start.size == 0 { return true }
-  text.size > 0
-    and first_piece_order(text, start, folding) == :same
-    and starts_with_pieces(after_piece(text), after_piece(start), folding)
+  (x, y) = (after_ignored(text, options), after_ignored(start, options))
+  if y.size == 0 { return true }
+  x.size > 0
+    and first_piece_order(x, y, options.folding) == :same
+    and starts_with_pieces(after_piece(x), after_piece(y), options)
 }
 
 // The first pieces that differ decide, and a text that runs out is first.
-spec fn pieces_order(a: [u8], b: [u8], folding: Folding) -> Comparison {
+spec fn pieces_order(a: [u8], b: [u8], options: Options) -> Comparison {
   decreases a.size
 
-  if a.size == 0 or b.size == 0 { return int_order(a.size, b.size) }
-  decide(first_piece_order(a, b, folding), pieces_order(after_piece(a), after_piece(b), folding))
+  (x, y) = (after_ignored(a, options), after_ignored(b, options))
+  if x.size == 0 or y.size == 0 { return int_order(x.size, y.size) }
+  decide(
+    first_piece_order(x, y, options.folding),
+    pieces_order(after_piece(x), after_piece(y), options),
+  )
 }
 
 spec fn first_piece_order(a: [u8], b: [u8], folding: Folding) -> Comparison {
@@ -80,13 +85,14 @@ spec fn first_piece_order(a: [u8], b: [u8], folding: Folding) -> Comparison {
 }
 
 // For texts whose pieces tie, the first number whose leading zeros differ decides.
-spec fn zeros_order(a: [u8], b: [u8], zeros: LeadingZeros) -> Comparison {
+spec fn zeros_order(a: [u8], b: [u8], options: Options) -> Comparison {
   decreases a.size
 
-  if a.size == 0 or b.size == 0 or zeros == :ignored { return :same }
-  more_zeros = zero_count(a) - zero_count(b)
-  first = int_order(if zeros == :first { -more_zeros } else { more_zeros }, 0)
-  decide(first, zeros_order(after_piece(a), after_piece(b), zeros))
+  (x, y) = (after_ignored(a, options), after_ignored(b, options))
+  if x.size == 0 or y.size == 0 or options.zeros == :ignored { return :same }
+  more_zeros = zero_count(x) - zero_count(y)
+  first = int_order(if options.zeros == :first { -more_zeros } else { more_zeros }, 0)
+  decide(first, zeros_order(after_piece(x), after_piece(y), options))
 }
 
 // Where the first piece falls. Characters have the even places, and numbers the one below '0'.
@@ -117,6 +123,23 @@ spec fn after_piece(text: [u8]) -> [u8] {
 
   size = if starts_with_digit(text) { digit_count(text) } else { utf8_width(text[0]) }
   text[min(size, text.size)..]
+}
+
+// Ignored separators are only dropped between pieces, so they never join two numbers.
+spec fn after_ignored(text: [u8], options: Options) -> [u8] {
+  claim result.size <= text.size and result == text[text.size - result.size..]
+  claim every i in 0..text.size - result.size { is_ignored(text[i], options) }
+  claim result.size == 0 or not is_ignored(result[0], options)
+
+  if text.size > 0 and is_ignored(text[0], options) {
+    after_ignored(text[1..], options)
+  } else {
+    text
+  }
+}
+
+spec fn is_ignored(byte: u8, options: Options) -> Bool {
+  options.separators == :ignored and byte is ' ' | '-' | '_'
 }
 
 spec fn starts_with_digit(text: [u8]) -> Bool { text.size > 0 and '0' <= text[0] <= '9' }

@@ -31,15 +31,14 @@ pub fn key(text: Str, options: Options = Options {}) -> List<u8> {
 }
 
 fn put_pieces(edit out: List<u8>, text: Str, options: Options) {
-  claim out == old out + pieces_bytes(text, options.folding)
+  claim out == old out + pieces_bytes(text, options)
   claim terminates
 
   var rest = text
   loop {
-    invariant out + pieces_bytes(rest, options.folding)
-      == old out + pieces_bytes(text, options.folding)
+    invariant out + pieces_bytes(rest, options) == old out + pieces_bytes(text, options)
 
-    skip_ignored(edit rest, options.separators)
+    skip_ignored(edit rest, options)
     if rest.is_empty() { break }
 
     if rest[0].is_digit() {

@@ -69,8 +69,8 @@ pub proof fn bounds_agree_with_matches(text: Str, search: Search, options: Optio
     (within.low <= text_key < within.high) == matches(text, search, options)
   }
 
-  search_is_a_range(text, search, options.folding)
-  bounds_bytes_sort(text, zeros_bytes(text, options.zeros) + text, search, options.folding)
+  search_is_a_range(text, search, options)
+  bounds_bytes_sort(text, zeros_bytes(text, options.zeros) + text, search, options)
 }
 
 // Bounds only differ if some text matches, so they're equal where nothing can.
@@ -80,7 +80,7 @@ pub proof fn unequal_bounds_have_a_match(search: Search, options: Options) {
   }
 
   // The low bound is the start of the key of the search's first text, so that's the one.
-  bounds_bytes_sort(first_text(search), [], search, options.folding)
+  bounds_bytes_sort(first_text(search), [], search, options)
 }
 
 // A range never misses a text that sorts between its ends, however the three are spelled.
@@ -102,5 +102,5 @@ pub proof fn text_is_found_by_its_start(text: Str, start: Text, options: Options
   require text.starts_with(start), start.size == 0 or not start[start.size - 1].is_digit()
   claim matches(text, :starts_with(start), options)
 
-  shared_start_ties(text, start, options.folding)
+  shared_start_ties(text, start, options)
 }

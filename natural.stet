@@ -63,12 +63,11 @@ pub fn compare(a: Str, b: Str, options: Options = Options {}) -> Comparison {
 
   var left = a[start..], right = b[start..], by_zeros = Comparison.same
   loop {
-    invariant pieces_order(left, right, options.folding) == pieces_order(a, b, options.folding)
-    invariant decide(by_zeros, zeros_order(left, right, options.zeros))
-      == zeros_order(a, b, options.zeros)
+    invariant pieces_order(left, right, options) == pieces_order(a, b, options)
+    invariant decide(by_zeros, zeros_order(left, right, options)) == zeros_order(a, b, options)
 
-    skip_ignored(edit left, options.separators)
-    skip_ignored(edit right, options.separators)
+    skip_ignored(edit left, options)
+    skip_ignored(edit right, options)
     if left.is_empty() or right.is_empty() { break }
 
     order = if left[0].is_digit() and right[0].is_digit() {
@@ -136,8 +135,10 @@ const separator_chars = ascii_set(" -_")
 
 // Removes the ignored separators at the start of `rest`, which then starts with a piece or is
 // empty.
-fn skip_ignored(edit rest: Str, separators: Separators) {
-  if separators == :ignored { rest = rest.trim_start_chars(separator_chars) }
+fn skip_ignored(edit rest: Str, options: Options) {
+  claim rest == after_ignored(old rest, options)
+
+  if options.separators == :ignored { rest = rest.trim_start_chars(separator_chars) }
 }
 
 // A run of digits. It's never converted to an integer, so it can be of any length. Zero has no

@@ -22,7 +22,7 @@ pub type UpperEnd =
 
 // Says whether the search finds `text`.
 pub fn matches(text: Str, search: Search, options: Options = Options {}) -> Bool {
-  claim result == is_match(text, search, options.folding)
+  claim result == is_match(text, search, options)
   claim terminates
 
   ends = search.ends()
@@ -35,13 +35,13 @@ pub data Bounds { low: List<u8>, high: List<u8> }
 // Returns the bounds of the matches among keys that were made with the same options. An open end
 // has a bound too. The low is never above the high, and they're equal if nothing can match.
 pub fn bounds(search: Search, options: Options = Options {}) -> Bounds {
-  spec lowest = low_bytes(search, options.folding)
-  spec highest = high_bytes(search, options.folding)
+  spec lowest = low_bytes(search, options)
+  spec highest = high_bytes(search, options)
   claim result.low == lowest and result.high == if highest.less(lowest) { lowest } else { highest }
   claim result.low <= result.high
   claim terminates
 
-  proof mark_is_the_last_byte(first_text(search), options.folding, end_of_pieces)
+  proof mark_is_the_last_byte(first_text(search), options, end_of_pieces)
 
   ends = search.ends()
   low = pieces_and_mark(ends.lower, options, end_of_pieces)
@@ -60,25 +60,22 @@ pub fn find(texts: [Text], search: Search, options: Options = Options {}) -> Str
   claim result.start <= result.end <= texts.size
   claim if is_in_order(texts, options) {
     every i in 0..texts.size {
-      (result.start <= i < result.end) == is_match(texts[i], search, options.folding)
+      (result.start <= i < result.end) == is_match(texts[i], search, options)
     }
   }
 
   claim if is_in_order(texts, options) {
-    every i in 0..texts.size {
-      (i < result.start) == is_short_of(texts[i], search, options.folding)
-    }
+    every i in 0..texts.size { (i < result.start) == is_short_of(texts[i], search, options) }
   }
 
   claim terminates
 
   proof if is_in_order(texts, options) { sorted_texts_are_partitioned(texts, search, options) }
   prove every text in texts {
-    is_match(text, search, options.folding)
-      == (not is_short_of(text, search, options.folding)
-        and not is_past(text, search, options.folding))
+    is_match(text, search, options)
+      == (not is_short_of(text, search, options) and not is_past(text, search, options))
   } by {
-    search_is_a_range(text, search, options.folding)
+    search_is_a_range(text, search, options)
   }
 
   ends = search.ends()
@@ -95,10 +92,10 @@ const above_every_rank: u8 = 0xff
 
 // Returns the first section of a key, ending with `mark`.
 fn pieces_and_mark(text: Str, options: Options, mark: u8) -> List<u8> {
-  claim result == marked_bytes(text, options.folding, mark)
+  claim result == marked_bytes(text, options, mark)
   claim terminates
 
-  proof mark_is_the_last_byte(text, options.folding, mark)
+  proof mark_is_the_last_byte(text, options, mark)
 
   var out = List<u8>()
   put_pieces(edit out, text, options)
@@ -148,20 +145,18 @@ fn Ends.is_above(self, text: Str, options: Options) -> Bool {
 type Relation = before | same | continues | after
 
 fn relate_pieces(text: Str, other: Str, options: Options) -> Relation {
-  claim (result == :before) == (pieces_order(text, other, options.folding) == :before)
-  claim (result == :same) == (pieces_order(text, other, options.folding) == :same)
-  claim (result is :same | :continues) == starts_with_pieces(text, other, options.folding)
+  claim (result == :before) == (pieces_order(text, other, options) == :before)
+  claim (result == :same) == (pieces_order(text, other, options) == :same)
+  claim (result is :same | :continues) == starts_with_pieces(text, other, options)
   claim terminates
 
   var left = text, right = other
   loop {
-    invariant pieces_order(left, right, options.folding)
-      == pieces_order(text, other, options.folding)
-    invariant starts_with_pieces(left, right, options.folding)
-      == starts_with_pieces(text, other, options.folding)
+    invariant pieces_order(left, right, options) == pieces_order(text, other, options)
+    invariant starts_with_pieces(left, right, options) == starts_with_pieces(text, other, options)
 
-    skip_ignored(edit left, options.separators)
-    skip_ignored(edit right, options.separators)
+    skip_ignored(edit left, options)
+    skip_ignored(edit right, options)
     if left.is_empty() or right.is_empty() { break }
 
     order = if left[0].is_digit() and right[0].is_digit() {

@@ -4,15 +4,16 @@
 part of natural
 
 spec fn key_bytes(text: [u8], options: Options) -> [u8] {
-  pieces_bytes(text, options.folding) + zeros_bytes(text, options.zeros) + text
+  pieces_bytes(text, options) + zeros_bytes(text, options.zeros) + text
 }
 
-spec fn pieces_bytes(text: [u8], folding: Folding) -> [u8] {
+spec fn pieces_bytes(text: [u8], options: Options) -> [u8] {
   decreases text.size
-  claim result.size > 0 and (result[0] == 0) == (text.size == 0)
+  claim result.size > 0 and (result[0] == 0) == (after_ignored(text, options).size == 0)
 
-  if text.size == 0 { return [0] }
-  piece_bytes(text, folding) + pieces_bytes(after_piece(text), folding)
+  rest = after_ignored(text, options)
+  if rest.size == 0 { return [0] }
+  piece_bytes(rest, options.folding) + pieces_bytes(after_piece(rest), options)
 }
 
 spec fn piece_bytes(text: [u8], folding: Folding) -> [u8] {
@@ -67,20 +68,21 @@ proof fn key_bytes_sort(a: [u8], b: [u8], options: Options) {
   claim byte_order(key_bytes(a, options), key_bytes(b, options)) == natural_order(a, b, options)
 
   (a_rest, b_rest) = (zeros_bytes(a, options.zeros) + a, zeros_bytes(b, options.zeros) + b)
-  pieces_sort(a, b, options.folding, a_rest, b_rest)
-  if pieces_order(a, b, options.folding) == :same { zeros_sort(a, b, options, a, b) }
+  pieces_sort(a, b, options, a_rest, b_rest)
+  if pieces_order(a, b, options) == :same { zeros_sort(a, b, options, a, b) }
 }
 
-proof fn pieces_sort(a: [u8], b: [u8], folding: Folding, a_rest: [u8], b_rest: [u8]) {
+proof fn pieces_sort(a: [u8], b: [u8], options: Options, a_rest: [u8], b_rest: [u8]) {
   decreases a.size
-  claim byte_order(pieces_bytes(a, folding) + a_rest, pieces_bytes(b, folding) + b_rest)
-    == decide(pieces_order(a, b, folding), byte_order(a_rest, b_rest))
+  claim byte_order(pieces_bytes(a, options) + a_rest, pieces_bytes(b, options) + b_rest)
+    == decide(pieces_order(a, b, options), byte_order(a_rest, b_rest))
 
-  if a.size > 0 and b.size > 0 {
-    a_later = pieces_bytes(after_piece(a), folding) + a_rest
-    b_later = pieces_bytes(after_piece(b), folding) + b_rest
-    first_pieces_sort(a, b, folding, a_later, b_later)
-    pieces_sort(after_piece(a), after_piece(b), folding, a_rest, b_rest)
+  (x, y) = (after_ignored(a, options), after_ignored(b, options))
+  if x.size > 0 and y.size > 0 {
+    a_later = pieces_bytes(after_piece(x), options) + a_rest
+    b_later = pieces_bytes(after_piece(y), options) + b_rest
+    first_pieces_sort(x, y, options.folding, a_later, b_later)
+    pieces_sort(after_piece(x), after_piece(y), options, a_rest, b_rest)
   }
 }
 
@@ -105,18 +107,21 @@ proof fn numbers_sort(a: [u8], b: [u8], a_rest: [u8], b_rest: [u8]) {
 }
 
 proof fn zeros_sort(a: [u8], b: [u8], options: Options, a_rest: [u8], b_rest: [u8]) {
-  require pieces_order(a, b, options.folding) == :same
+  require pieces_order(a, b, options) == :same
   decreases a.size
   claim byte_order(zeros_bytes(a, options.zeros) + a_rest, zeros_bytes(b, options.zeros) + b_rest)
-    == decide(zeros_order(a, b, options.zeros), byte_order(a_rest, b_rest))
+    == decide(zeros_order(a, b, options), byte_order(a_rest, b_rest))
 
-  if a.size > 0 and options.zeros != :ignored {
-    prove b.size > 0 and starts_with_digit(a) == starts_with_digit(b)
-    a_later = zeros_bytes(after_piece(a), options.zeros) + a_rest
-    b_later = zeros_bytes(after_piece(b), options.zeros) + b_rest
-    counts_sort(zero_count(a), zero_count(b), a_later, b_later)
-    falling_counts_sort(zero_count(a), zero_count(b), a_later, b_later)
-    zeros_sort(after_piece(a), after_piece(b), options, a_rest, b_rest)
+  (x, y) = (after_ignored(a, options), after_ignored(b, options))
+  separators_have_no_zeros(a, options)
+  separators_have_no_zeros(b, options)
+  if x.size > 0 and options.zeros != :ignored {
+    prove y.size > 0 and starts_with_digit(x) == starts_with_digit(y)
+    a_later = zeros_bytes(after_piece(x), options.zeros) + a_rest
+    b_later = zeros_bytes(after_piece(y), options.zeros) + b_rest
+    counts_sort(zero_count(x), zero_count(y), a_later, b_later)
+    falling_counts_sort(zero_count(x), zero_count(y), a_later, b_later)
+    zeros_sort(after_piece(x), after_piece(y), options, a_rest, b_rest)
   }
 }
 
@@ -141,6 +146,13 @@ proof fn falling_counts_sort(a: Int, b: Int, a_rest: [u8], b_rest: [u8]) {
 
   (left, right) = (falling_count_bytes(a) + a_rest, falling_count_bytes(b) + b_rest)
   less_past(left, right, min(a, b) / 255)
+}
+
+proof fn separators_have_no_zeros(text: [u8], options: Options) {
+  decreases text.size
+  claim zeros_bytes(text, options.zeros) == zeros_bytes(after_ignored(text, options), options.zeros)
+
+  if text.size > 0 { separators_have_no_zeros(text[1..], options) }
 }
 
 // Bytes that aren't digits add nothing to the section for zeros.

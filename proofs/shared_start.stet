@@ -6,8 +6,8 @@ proof fn shared_pieces_tie(a: [u8], b: [u8], size: Int, options: Options) {
   require 0 <= size <= min(a.size, b.size), a[..size] == b[..size], is_utf8(a[..size])
   require size == 0 or not '0' <= a[size - 1] <= '9'
   decreases size
-  claim pieces_order(a, b, options.folding) == pieces_order(a[size..], b[size..], options.folding)
-  claim zeros_order(a, b, options.zeros) == zeros_order(a[size..], b[size..], options.zeros)
+  claim pieces_order(a, b, options) == pieces_order(a[size..], b[size..], options)
+  claim zeros_order(a, b, options) == zeros_order(a[size..], b[size..], options)
 
   if size > 0 {
     first = if starts_with_digit(a) { digit_count(a) } else { utf8_width(a[0]) }
@@ -30,14 +30,14 @@ proof fn first_pieces_match(a: [u8], b: [u8], size: Int, first: Int) {
   prove a[..digit_count(a)] == b[..digit_count(b)]
 }
 
-proof fn shared_start_ties(text: [u8], start: [u8], folding: Folding) {
+proof fn shared_start_ties(text: [u8], start: [u8], options: Options) {
   require text.starts_with(start), is_utf8(start)
   require start.size == 0 or not '0' <= start[start.size - 1] <= '9'
   decreases start.size
-  claim starts_with_pieces(text, start, folding)
+  claim starts_with_pieces(text, start, options)
 
   if start.size > 0 {
     first = if starts_with_digit(text) { digit_count(text) } else { utf8_width(text[0]) }
-    shared_start_ties(text[first..], start[first..], folding)
+    shared_start_ties(text[first..], start[first..], options)
   }
 }
