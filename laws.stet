@@ -104,3 +104,26 @@ pub proof fn text_is_found_by_its_start(text: Str, start: Text, options: Options
 
   shared_start_ties(text, start, options)
 }
+
+// With separators ignored, a text with one more is a spelling of the same text, and every search
+// finds both or neither, unless it comes between two digits.
+pub proof fn ignored_separator_changes_no_match(
+  typed: Text,
+  plain: Text,
+  at: Size,
+  search: Search,
+  options: Options,
+) {
+  require options.separators == :ignored, at < typed.size, typed[at] is ' ' | '-' | '_'
+  require plain.bytes == typed.bytes[..at] + typed.bytes[at + 1..]
+  require not (0 < at < plain.size and plain[at - 1].is_digit() and plain[at].is_digit())
+  claim matches(typed, search, options) == matches(plain, search, options)
+  claim matches(typed, :any_spelling(plain), options)
+
+  separator_adds_no_piece(typed, plain, at, options)
+  search_is_a_range(typed, search, options)
+  search_is_a_range(plain, search, options)
+  bounds_bytes_sort(typed, [], search, options)
+  bounds_bytes_sort(plain, [], search, options)
+  pieces_sort(typed, plain, options, [], [])
+}

@@ -17,6 +17,7 @@ part proofs/key_order
 part proofs/key_size
 part proofs/ranges
 part proofs/bounds
+part proofs/separators
 
 // No text can crash a call, though a custom fold still can.
 must not panic
