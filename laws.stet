@@ -122,7 +122,6 @@ pub proof fn ignored_separator_changes_no_match(
 
   separator_adds_no_piece(typed, plain, at, options)
   search_is_a_range(typed, search, options)
-  search_is_a_range(plain, search, options)
   bounds_bytes_sort(typed, [], search, options)
   bounds_bytes_sort(plain, [], search, options)
   pieces_sort(typed, plain, options, [], [])

@@ -8,6 +8,5 @@ proof fn key_size_is_limited(text: [u8], options: Options) {
   claim key_bytes(text, options).size <= 5 * text.size + 1
 
   rest = after_ignored(text, options)
-  separators_have_no_zeros(text, options)
   if rest.size > 0 { key_size_is_limited(after_piece(rest), options) }
 }
