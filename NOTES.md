@@ -33,5 +33,3 @@
 - A digit that a custom fold returns is ordinary text. It sorts after every number, and before ":",
   and a search never takes it for a number.
 - A custom fold replaces ASCII folding, which leaves room for a Turkish fold of "I" to "ı".
-- A character is a separator by what it is before folding. A custom fold isn't given an ignored one,
-  and one that it returns is ordinary text.

@@ -49,13 +49,16 @@ The options can be left out.
 | `zeros` | `:first` (default) | 007, 07, 7 |
 | | `:last` | 7, 07, 007 |
 | | `:ignored` | Zeros have no say, so the original bytes break the tie. |
+| `separators` | `:counted` (default) | A space, "-" or "_" is a character like any other. |
+| | `:ignored` | They're [skipped](#ignoring-separators), so "AB-20" is a spelling of "AB20". |
 
 A custom fold replaces ASCII folding, so one that only maps "É" to "é" leaves "Z" before "a". It's
 never given an ASCII digit, and a digit that it returns is ordinary text.
 
 ## The order
 A text is a series of pieces: each run of ASCII digits is one whole number, of any length, and each
-other character is a piece by itself. Signs and points are just characters, so "1.5" is before "1.10".
+other character is a piece by itself, unless it's an ignored separator. Signs and points are just
+characters, so "1.5" is before "1.10".
 
 1. The first pieces that differ decide, and a text that runs out is first. Numbers go by value, and
    characters by folded code point. Numbers fall where ASCII has its digits, between "/" and ":", so
@@ -66,8 +69,38 @@ other character is a piece by itself. Signs and points are just characters, so "
 It doesn't know any language's alphabet, or normalize Unicode, so "é" is after "z" unless your fold
 says otherwise.
 
+## Ignoring separators
+People type one part number as "AB-20", "AB 20", "AB_20" or "AB20". With `separators: :ignored`,
+every call skips the separators, in a search's own texts too, under any folding and rule for zeros.
+
+```stet
+import text/natural { Options }
+
+fn main() {
+  options = Options { separators: :ignored }
+  var parts: List<Text> = ["AB 20", "ab-9", "AB-100", "AB30", "AB_5"]
+  natural.sort(edit parts, options)
+  Console.print(parts.join(", "))  // AB_5, ab-9, AB 20, AB30, AB-100
+
+  found = natural.find(parts, :range(:from("AB-9"), :to("AB-30")), options)
+  Console.print(parts[found.start..found.end].join(", "))  // ab-9, AB 20, AB30
+}
+```
+
+- **An index has to be made again to use this option,** since it changes the keys. A sorted list has
+  to be sorted again too.
+- The separators are just the space, "-" and "_", anywhere in a text and in runs of any length.
+  Points, slashes, tabs and other dashes still count.
+- **A separator still ends a number,** so "AB-9-1" is before "AB-10". "12-34" is a spelling of
+  "12 34", but not of "1234".
+- The original bytes still break the last tie, so "AB-20" is just before "AB20", and has a key of its
+  own. To find them all, search for `:any_spelling`.
+- A character is a separator by what it is before folding. A custom fold isn't given an ignored one,
+  and one that it returns is ordinary text.
+
 ## Searching
-A search looks only at pieces, so leading zeros never count, and case counts only as the folding says.
+A search looks only at pieces, so leading zeros never count, and case and separators count only as
+the options say.
 
 | Search | What it finds |
 |-|-|
@@ -137,6 +170,8 @@ For all texts and options:
 - `matches` finds just what the tables above say, as definition.stet states them.
 - A range holds every text that sorts between its ends, and a text is found by any start of its own
   that doesn't end in a digit.
+- With separators ignored, adding one to a text, anywhere but between two digits, gives a spelling of
+  that text, and every search finds both or neither.
 - A text's key is within a search's bounds exactly when the text matches. The low is never above the
   high, and they're equal just if nothing can match.
 - In a sorted list, `find` gives every match and nothing else, and the texts ahead of its stretch
@@ -153,13 +188,14 @@ that relate several calls.
 ## What's only tested
 - Comparing, matching, and making keys and bounds take time linear in the texts, if a custom fold
   takes constant time. test/growth.stet checks that a text 1,000 times as long costs at most 50 times
-  as much for each byte, even where texts differ by case alone. The tests also compare texts of
-  millions of bytes, and make their keys. bench/main.stet, which is run by hand, times texts of
-  100 MB, each of which takes a few seconds at most.
+  as much for each byte, even where texts differ only by case or by ignored separators. The tests
+  also compare texts of millions of bytes, and make their keys. bench/main.stet, which is run by
+  hand, times texts of 100 MB, each of which takes a few seconds at most.
 - A long text doesn't stall `sort`. The same script holds a list 1,000 times as large to that limit.
 - `find` looks at a logarithmic number of texts. A test counts at most 18 in a list of 256.
 - The encoding stays the same from one version to the next. tests/key_format.tests pins the keys of
   every character, of counts of digits and zeros, and of short texts under each option.
+- A custom fold is never given an ignored separator.
 - Leaving out the options gives the defaults above, and `.then(next)` only breaks a tie.
 - definition.stet says what this page does. The tests check `compare`, `key` and the searches
   against examples and a separate, plain model.
