@@ -93,7 +93,7 @@ fn main() {
   Points, slashes, tabs and other dashes still count.
 - **A separator still ends a number,** so "AB-9-1" is before "AB-10". "12-34" is a spelling of
   "12 34", but not of "1234".
-- The original bytes still break the last tie, so "AB-20" is just before "AB20", and has a key of its
+- The original bytes still break the last tie, so "AB-20" is before "AB20", and has a key of its
   own. To find them all, search for `:any_spelling`.
 - A character is a separator by what it is before folding. A custom fold isn't given an ignored one,
   and one that it returns is ordinary text.
