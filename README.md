@@ -160,29 +160,32 @@ A key is usually about twice the size of its text plus three bytes for each numb
 10 bytes. It's at most five times plus one byte. keys.stet describes the encoding.
 
 ## What's proved
-For all texts and options:
-- `compare` and `is_before` give the order above, as definition.stet states it with exact integers.
+These hold for all texts and options, as long as you sort, make keys and search with the same
+options. Nothing checks that you do.
+- `compare` and `is_before` give [the order above](#the-order).
 - Where two texts are identical up to a number, the one with the lower value is first.
 - The order is total and transitive, and only identical texts are the same.
-- Two keys made with the same options compare just as their texts do.
+- Two keys compare just as their texts do.
 - A key is at most five times the size of its text, plus one byte.
-- `sort` puts the texts in that order, and loses or adds none.
-- `matches` finds just what the tables above say, as definition.stet states them.
-- A range holds every text that sorts between its ends, and a text is found by any start of its own
-  that doesn't end in a digit.
-- With separators ignored, adding one to a text, anywhere but between two digits, gives a spelling of
-  that text, and every search finds both or neither.
+- `sort` puts the texts in order, and loses or adds none.
+- `matches` finds just what [the tables of searches](#searching) say.
+- A range holds every text that sorts between its ends.
+- `:starts_with` finds a text from its first characters, as long as the last of them isn't a digit.
+- With separators ignored, adding one to a text, anywhere but between two digits, doesn't change
+  which searches find it.
 - A text's key is within a search's bounds exactly when the text matches. The low is never above the
-  high, and they're equal just if nothing can match.
-- In a sorted list, `find` gives every match and nothing else, and the texts ahead of its stretch
-  are just those before the search's text or lower end by pieces. In any list, it gives a stretch of
-  that list.
+  high, and they're equal exactly when nothing can match.
+- In a sorted list, `find` gives every match and nothing else. If there are none, it gives the place
+  where the search's text or lower end would go. Even in an unsorted list, `texts[start..end]` is a
+  valid slice.
 - The one function that calls a custom fold is never given an ASCII digit.
 - No call panics, and every call of `compare`, `is_before`, `sort`, `key`, `matches`, `bounds` and
   `find` comes to an end.
 
 These suppose that memory doesn't run out, that Stet's standard library keeps its own claims, and
-that a custom fold returns. One that panics or hangs takes the call with it. laws.stet has the claims
+that a custom fold returns. A fold that panics or hangs takes the call with it.
+
+The proofs use the order and the searches as definition.stet states them. laws.stet has the claims
 that relate several calls.
 
 ## What's only tested
@@ -197,5 +200,5 @@ that relate several calls.
   every character, of counts of digits and zeros, and of short texts under each option.
 - A custom fold is never given an ignored separator.
 - Leaving out the options gives the defaults above, and `.then(next)` only breaks a tie.
-- definition.stet says what this page does. The tests check `compare`, `key` and the searches
-  against examples and a separate, plain model.
+- definition.stet describes the same order and searches as this page. The tests check `compare`,
+  `key` and the searches against examples and a separate, plain model.
