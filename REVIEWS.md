@@ -34,3 +34,36 @@ These could hurt a user, likeliest first. The first four are documented.
 
 The README's other warning is right too: with `zeros: :ignored`, appending "x" to the keys of "0" and
 "00" reverses their order.
+
+## 2027-01-06, at 628ae2a
+**No bug found.** I looked where the review above didn't, again from a separate project:
+- Keys stored in SQLite and read back, for 7,733 texts: real file names, other spellings of them,
+  UUIDs, dates and several scripts. Under 24 sets of options, six with a Turkish fold that carries a
+  table, its `ORDER BY` and 4,608 searches agreed with the direct calls and a model of my own.
+- Development, JavaScript and Wasm builds of a caller. Their keys, sorts and searches were the
+  release's, and numbers above 2^53 stayed exact.
+- A caller's own proofs. From the package's claims, it proved that `sort` and then `find` gives only
+  matches, and that all seven calls end without a panic, though `stet add` warns of four loops.
+- Sixteen tasks that share one list and its options, and a fold that panics in an isolated sort.
+- Ten awkward lists in four orders each, such as 10,000 texts that each start the next, paths nested
+  3,000 deep, and 524,288 spellings of one word. The slowest sort took a second. Sorting part of a
+  list worked, and a million calls of `find` on a million texts took 2 s.
+- `compare` and `key` on a number of 2^32 + 1 digits, and on one with as many leading zeros.
+
+### For the owner to decide
+These follow from the documented rules, but could hurt a user, likeliest first. The six above stand.
+
+1. **Searches take different decimals for one part.** Any spelling of "C-0.1uF" matches "C-0.01uF"
+   and "C-0.001uF", but not "C-0.10uF". No option changes that. The range from "M8x1.0" to "M8x1.5"
+   misses "M8x1.25". SPEC.md makes a point ordinary text, but the README only shows what that does
+   to the order, and not that a lookup can return the wrong part.
+2. **Ignoring separators drops a minus sign too.** Any spelling of "PSU 12V" then matches
+   "PSU -12V". The ticket asks for that, and the README doesn't point it out.
+3. **A pasted part number can look right and be missed.** With separators ignored, any spelling of
+   "AB-20" misses it written with a no-break space (U+00A0) or hyphen (U+2011). A custom fold can't
+   make those ignored, so a caller has to replace them first.
+4. **Full-width digits aren't numbers,** as SPEC.md says, so "第１０話" sorts before "第２話".
+5. **`unicode.fold_char` doesn't cover every change of case.** Any spelling of "Straße 1" misses
+   "STRASSE 1", since a fold gives one character for one.
+6. **`Options` can't be saved as JSON beside an index,** since it may hold a function. A caller needs
+   its own record to guard against a change of options, which is gap 3 in the review above.
