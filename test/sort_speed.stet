@@ -1,0 +1,102 @@
+// Checks that a short list costs at most twice as much to sort, for each text, as a longer list of
+// like texts. The two are timed one after the other, so the limit holds on any machine.
+import natural { Options }
+import random
+
+const long_size = 21
+const max_ratio = 2
+
+// A busy machine can slow any one try, but needless work is slow in all of them.
+const tries = 7
+
+// The README's two ways to sort.
+type Way = texts | files
+
+data File { name: Text }
+
+// Lists that each hold the same texts.
+data Batch { lists: List<List<Text>>, sorted: List<Text>, options: Options }
+
+type Order = falling | shuffled
+
+fn Batch.new(sorted: [Text], order: Order, count: Size, options: Options = Options {}) -> Batch {
+  var lists = List.filled(count, sorted.list()), rng = random.new(1)
+  for edit list in lists {
+    match order {
+      :falling => list.reverse()
+      :shuffled => rng.shuffle(edit list)
+    }
+  }
+
+  Batch { lists, sorted: sorted.list(), options }
+}
+
+fn timed(work: fn()) -> Duration {
+  start = Clock.monotonic()
+  work()
+  Clock.monotonic() - start
+}
+
+fn Batch.time_texts(self) -> Duration {
+  var lists = copy @lists
+  time = timed(() => {
+    for edit list in lists { natural.sort(edit list, @options) }
+  })
+
+  if lists.any(list => list != @sorted) { panic("a list isn't sorted") }
+  time
+}
+
+fn Batch.time_files(self) -> Duration {
+  var folders = @lists.map(list => list.map(name => File { name }))
+  time = timed(() => {
+    for edit files in folders { files.sort_by(file => natural.key(file.name, @options)) }
+  })
+
+  if folders.any(files => files.map(file => file.name) != @sorted) { panic("a list isn't sorted") }
+  time
+}
+
+fn Batch.seconds_per_text(self, way: Way) -> F64 {
+  time = match way {
+    :texts => @time_texts()
+    :files => @time_files()
+  }
+
+  time.float_seconds() / F64(@lists.size * @sorted.size)
+}
+
+// Says whether `short` keeps to the limit, and logs it if it doesn't.
+fn keeps_pace(what: Str, short: Batch, long: Batch, way: Way) -> Bool {
+  var lowest = F64.infinity()
+  for _ in 0..tries {
+    ratio = short.seconds_per_text(way) / long.seconds_per_text(way)
+    if ratio <= F64(max_ratio) { return true }
+    lowest = min(lowest, ratio)
+  }
+
+  Log.line("{short.sorted.size} {way.name} of {what} cost {lowest.to_fixed(1)} times as much")
+  false
+}
+
+fn megabyte_texts(size: Size) -> Batch {
+  Batch.new(List.filled_by(size, i => "{i + 1}{"a1".repeat(500_000)}"), :falling, 1)
+}
+
+fn photo_folders(size: Size) -> Batch {
+  Batch.new(List.filled_by(size, i => "Holiday photo {i + 1} (2026-08-14).jpg"), :shuffled, 50_000)
+}
+
+// Returns how many short lists were too slow.
+fn check_examples(way: Way) -> Int {
+  long = megabyte_texts(long_size)
+  [20, 10, 5].count(size => not keeps_pace("a megabyte", megabyte_texts(size), long, way))
+    + Int(not keeps_pace("photos", photo_folders(20), photo_folders(long_size), way))
+}
+
+data TooSlow { lists: Int }
+
+fn main() {
+  lists = Way.all.sum(way => check_examples(way))
+  if lists > 0 { fail TooSlow { lists } }
+}
