@@ -2,6 +2,7 @@
 // like texts. The two are timed one after the other, so the limit holds on any machine.
 import natural { Options }
 import random
+import unicode
 
 const long_size = 21
 const max_ratio = 2
@@ -17,13 +18,15 @@ data File { name: Text }
 // Lists that each hold the same texts.
 data Batch { lists: List<List<Text>>, sorted: List<Text>, options: Options }
 
-type Order = falling | shuffled
+type Order = rising | falling | nearly_falling | shuffled
 
 fn Batch.new(sorted: [Text], order: Order, count: Size, options: Options = Options {}) -> Batch {
   var lists = List.filled(count, sorted.list()), rng = random.new(1)
   for edit list in lists {
     match order {
+      :rising => {}
       :falling => list.reverse()
+      :nearly_falling => list[1..].reverse()
       :shuffled => rng.shuffle(edit list)
     }
   }
@@ -94,9 +97,57 @@ fn check_examples(way: Way) -> Int {
     + Int(not keeps_pace("photos", photo_folders(20), photo_folders(long_size), way))
 }
 
+// Each # stands for a text's number, each % for that number spelled in capitals and small letters,
+// and each * for the unit repeated. A sort can waste time by making keys again, which shows where
+// they're slow to make, or by comparing them too often, which shows where they're quick to make and
+// agree for most of their length.
+table Shape     | pattern: Str                       | unit: Str {
+  number        | "#"                                | ""
+  photo         | "Holiday photo # (2026-08-14).jpg" | ""
+  early_number  | "#*"                               | "a1"
+  late_number   | "*#"                               | "É"
+  shared_digits | "*x#"                              | "7777"
+  case_alone    | "*%"                               | "7777"
+  separated     | "*%"                               | "_ - "
+  identical     | "*"                                | "7777"
+}
+
+const unit_repeats = 250
+const bytes_in_a_batch = 50_000
+
+fn Shape.text(self, number: Size) -> Text {
+  by_case = number.to_radix(2, 5).replace("0", "A").replace("1", "a")
+  @pattern.replace("#", "{number}").replace("%", by_case).replace("*", @unit.repeat(unit_repeats))
+}
+
+fn Shape.batch(self, size: Size, order: Order, options: Options) -> Batch {
+  texts = List.filled_by(size, i => @text(i + 1))
+  Batch.new(texts, order, bytes_in_a_batch.ceil_div(texts.sum(text => text.size)), options)
+}
+
+// Returns how many short lists were too slow.
+fn check_every_size(way: Way, options: Options) -> Int {
+  var too_slow = 0
+  for shape in Shape.all {
+    for order in Order.all {
+      long = shape.batch(long_size, order, options)
+      for size in 1..long_size {
+        short = shape.batch(size, order, options)
+        if not keeps_pace("{shape.name}, {order.name}", short, long, way) { too_slow += 1 }
+      }
+    }
+  }
+
+  too_slow
+}
+
 data TooSlow { lists: Int }
 
 fn main() {
-  lists = Way.all.sum(way => check_examples(way))
+  others = Options { folding: :custom(unicode.fold_char), zeros: :ignored, separators: :ignored }
+  lists = Way.all.sum(way => {
+    check_every_size(way, Options {}) + check_every_size(way, others) + check_examples(way)
+  })
+
   if lists > 0 { fail TooSlow { lists } }
 }
