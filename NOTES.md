@@ -16,7 +16,8 @@
 4. Two keys made with the same options compare just as their texts do.
 5. No text makes a comparison, a key, a match or a search's bounds take more than linear time, or
    crash.
-6. No list makes `sort` take more than n log n time in its bytes, however uneven its texts are.
+6. No list makes `sort` or `sort_by` take more than n log n time in its bytes, however uneven its
+   texts are.
 7. A text's key is within a search's bounds exactly when the text matches that search. The low is
    never above the high, and they're equal where nothing can match.
 8. In a sorted list, the stretch that's found holds every match and nothing else. In any list, it's
@@ -26,6 +27,9 @@
 10. A custom fold is never given an ASCII digit.
 11. With separators ignored, a space, "-" or "_" does nothing but end a number and break the last
     tie, in a text or in a search's own texts. No other character is ignored.
+12. A short list costs about as much to sort, for each text, as a longer list of like texts. One of
+    20 or fewer costs at most twice as much as one of 21.
+13. `sort_by` keeps items with identical names in their order.
 
 ## Other rules
 - Leading zeros only break ties, so "v1a" is before "v01b" under every option, and they never count

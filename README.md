@@ -30,14 +30,18 @@ demo/main.stet is a longer example, with a file list and an index of part number
 | `compare(a, b, options)` | Returns `:before`, `:same` or `:after`. Chain comparisons with `.then(next)`. |
 | `is_before(a, b, options)` | Returns a Bool. |
 | `sort(edit texts, options)` | Sorts a list of Texts in place. It holds a key for each while it runs. |
+| `sort_by(edit items, name, options)` | Sorts other items in the same way, by the text that `name` gives for each. |
 | `key(text, options)` | Returns a `List<u8>` that sorts as the text does. |
 | `matches(text, search, options)` | Says whether a [search](#searching) finds the text. |
 | `bounds(search, options)` | Returns a `low` and a `high` for searching stored keys. |
 | `find(texts, search, options)` | Returns the `start` and `end` of the matches in a sorted list of Texts. |
 
-Sort other items by key, as in `files.sort_by(file => natural.key(file.name))`. Passing `is_before`
-to `sort_with` gives the same order and needs no memory for keys, but each comparison reads its
-numbers whole, so one number with millions of digits can stall the sort of a long list.
+Sort other items with `natural.sort_by(edit files, file => file.name)`. Items with identical names
+keep their order. The name is borrowed, so if you have to build one, store it in the item first.
+
+Passing `is_before` to `sort_with` gives the same order and needs no memory for keys, but each
+comparison reads its numbers whole, so one number with millions of digits can stall the sort of a
+long list.
 
 The options can be left out.
 
@@ -168,6 +172,9 @@ options. Nothing checks that you do.
 - Two keys compare just as their texts do.
 - A key is at most five times the size of its text, plus one byte.
 - `sort` puts the texts in order, and loses or adds none.
+- `sort_by` does the same by name, and items with identical names keep their order. It's generic, so
+  that's proved for the items and names that this project gives it, such as the demo's files. A
+  claim on your own function that calls it is proved for yours.
 - `matches` finds just what [the tables of searches](#searching) say.
 - A range holds every text that sorts between its ends.
 - `:starts_with` finds a text from its first characters, as long as the last of them isn't a digit.
@@ -179,11 +186,11 @@ options. Nothing checks that you do.
   where the search's text or lower end would go. Even in an unsorted list, `texts[start..end]` is a
   valid slice.
 - The one function that calls a custom fold is never given an ASCII digit.
-- No call panics, and every call of `compare`, `is_before`, `sort`, `key`, `matches`, `bounds` and
-  `find` comes to an end.
+- No call panics, and every call of `compare`, `is_before`, `sort`, `sort_by`, `key`, `matches`,
+  `bounds` and `find` comes to an end.
 
 These suppose that memory doesn't run out, that Stet's standard library keeps its own claims, and
-that a custom fold returns. A fold that panics or hangs takes the call with it.
+that a custom fold or a `name` returns. One that panics or hangs takes the call with it.
 
 The proofs use the order and the searches as definition.stet states them. laws.stet has the claims
 that relate several calls.
@@ -195,6 +202,8 @@ that relate several calls.
   also compare texts of millions of bytes, and make their keys. bench/main.stet, which is run by
   hand, times texts of 100 MB, each of which takes a few seconds at most.
 - A long text doesn't stall `sort`. The same script holds a list 1,000 times as large to that limit.
+- With `sort` or `sort_by`, a list of 20 or fewer costs at most twice as much for each text as a list
+  of 21 like texts. test/sort_speed.stet times every such size, in several shapes and orders.
 - `find` looks at a logarithmic number of texts. A test counts at most 18 in a list of 256.
 - The encoding stays the same from one version to the next. tests/key_format.tests pins the keys of
   every character, of counts of digits and zeros, and of short texts under each option.

@@ -8,6 +8,7 @@
 pub module
 
 part keys
+part sorting
 part search
 part definition
 part laws
@@ -86,33 +87,13 @@ pub fn compare(a: Str, b: Str, options: Options = Options {}) -> Comparison {
   compare_ints(left.size, right.size).then(by_zeros).then(compare_bytes(a, b))
 }
 
-// Says whether `a` comes first. To sort a list, prefer `sort` or `key`, since each call of this may
-// read a long number again.
+// Says whether `a` comes first. To sort a list, prefer `sort` or `sort_by`, since each call of this
+// may read a long number again.
 pub fn is_before(a: Str, b: Str, options: Options = Options {}) -> Bool {
   claim result == (natural_order(a, b, options) == :before)
   claim terminates
 
   compare(a, b, options) == :before
-}
-
-// Sorts texts in place, holding a key for each while it runs. Sort other items by key too, as in
-// `files.sort_by(file => natural.key(file.name))`.
-pub fn sort(edit texts: [Text], options: Options = Options {}) {
-  claim is_permutation(texts, old texts)
-  claim every i in 1..texts.size { natural_order(texts[i], texts[i - 1], options) != :before }
-  claim terminates
-
-  prove every a in texts {
-    every b in texts {
-      natural_order(a, b, options) == byte_order(key_bytes(a, options), key_bytes(b, options))
-    }
-  } by {
-    key_bytes_sort(a, b, options)
-  }
-
-  // A sort may compare one text with all the others. Comparing directly would read a long number
-  // each time, which is quadratic, but two keys are only read as far as they agree.
-  texts.sort_by(text => key(text, options))
 }
 
 // Uses `next` to break a tie.

@@ -17,6 +17,14 @@ fn list_folder() {
   Console.print("ÉTÉ is at {found.start}: {names[found.start..found.end].join(", ")}")
 }
 
+data File { name: Text, size: Int }
+
+fn list_sizes() {
+  var files: List<File> = [File { name: "scan10", size: 640 }, File { name: "scan9", size: 512 }]
+  natural.sort_by(edit files, file => file.name)
+  Console.print(files.map(file => "{file.name} has {file.size} bytes").join(", "))
+}
+
 data Row { key: List<u8>, part_number: Text }
 
 fn list_parts() {
@@ -40,5 +48,6 @@ fn list_parts() {
 
 fn main() {
   list_folder()
+  list_sizes()
   list_parts()
 }

@@ -53,7 +53,7 @@ fn Batch.time_texts(self) -> Duration {
 fn Batch.time_files(self) -> Duration {
   var folders = @lists.map(list => list.map(name => File { name }))
   time = timed(() => {
-    for edit files in folders { files.sort_by(file => natural.key(file.name, @options)) }
+    for edit files in folders { natural.sort_by(edit files, file => file.name, @options) }
   })
 
   if folders.any(files => files.map(file => file.name) != @sorted) { panic("a list isn't sorted") }

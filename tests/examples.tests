@@ -117,4 +117,8 @@ test "with no options, every call folds ASCII alone and puts leading zeros first
   var sorted = ascending.reversed()
   natural.sort(edit sorted)
   expect sorted == ascending
+
+  sorted.reverse()
+  natural.sort_by(edit sorted, text => text)
+  expect sorted == ascending
 }

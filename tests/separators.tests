@@ -38,6 +38,10 @@ test "with no options, every call counts separators" {
   natural.sort(edit sorted)
   expect sorted == ascending
 
+  sorted = stock
+  natural.sort_by(edit sorted, text => text)
+  expect sorted == ascending
+
   search = Search.range(:from("AB-9"), :to("AB-30"))
   expect not natural.matches("AB 20", search)
   expect natural.bounds(search) == natural.bounds(search, Options { separators: :counted })

@@ -14,14 +14,14 @@ test "one long number doesn't stall the sort of many short ones" {
 
 data File { name: Text }
 
-// This relies on `sort_by` making each key once, and not for each comparison.
+// This relies on std's `sort_by` making each key once, and not for each comparison.
 test "one long number doesn't stall the README's way to sort other items" {
   set_time_limit(120s)
   long = File { name: "7".repeat(30_000_000) }
   short = List.filled_by(500_000, i => File { name: "{i}" })
 
   var files = [long] + short
-  files.sort_by(file => natural.key(file.name))
+  natural.sort_by(edit files, file => file.name)
   is_sorted = files == short + [long]
   expect is_sorted
 }
