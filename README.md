@@ -120,7 +120,8 @@ the options say.
 | `:through(text)` (upper) | Those, and whatever starts with the text, so through "C" includes "C-12". |
 
 **Numbers are whole,** so starts with "AB-1" finds "ab-01" and "AB-1x", but not "AB-10". A name that's
-typed only as far as the middle of a number may be missed.
+typed only as far as the middle of a number may be missed. The digits after a point are a whole number
+too, so [decimals can find the wrong part](#decimals-can-find-the-wrong-part).
 
 ```stet
 import text/natural
@@ -151,6 +152,35 @@ fn main() {
 - If `find` has no matches, both positions are the count of texts that are before the search's text
   by pieces. For a range, that's its lower end, or 0 if that's open.
 - On an unsorted list, `find` may be wrong, but it still returns a stretch of that list.
+
+### Decimals can find the wrong part
+A text can't say whether it holds a decimal or a date, so a point is ordinary text, and the digits
+after it are a whole number. No option changes that.
+
+- Any spelling of "2027.1.6" finds "2027.01.06".
+- Likewise, any spelling of "C-0.1uF" finds "C-0.01uF" and "C-0.001uF", which are other capacitors.
+  It misses "C-0.10uF", which is the same one.
+- The range from "M8x1.0" to "M8x1.5" misses "M8x1.25", since 25 is more than 5.
+
+To keep only the matches that are written exactly as asked, compare the texts themselves:
+
+```stet
+import text/natural
+
+fn main() {
+  var parts: List<Text> = ["C-0.1uF", "C-0.10uF", "C-0.01uF", "C-0.001uF"]
+  natural.sort(edit parts)
+
+  wanted = "C-0.1uF"
+  found = natural.find(parts, :any_spelling(wanted))
+  spellings = parts[found.start..found.end]
+  Console.print(spellings.join(" "))  // C-0.001uF C-0.01uF C-0.1uF
+  Console.print(spellings.filter(part => part == wanted).join(" "))  // C-0.1uF
+}
+```
+
+In an index, look for the key that equals `natural.key(wanted, options)`, since only identical texts
+share a key. Either way, "C-0.10uF" is still missed, and "c-0.1uf" is dropped too.
 
 ## Storing keys
 Keys aren't text, and they contain zero bytes, so keep them in a binary column, such as BLOB or

@@ -4,6 +4,9 @@
 part of natural
 
 // What to look for. A search that nothing can match, such as a backward range, isn't an error.
+//
+// The digits after a point are a whole number, so "0.01" is a spelling of "0.1", "0.10" isn't, and
+// "1.25" is after "1.5". To keep only the matches that are written exactly as asked, use `==`.
 pub type Search =
   | any_spelling(Text)  // The texts whose pieces all tie with its pieces.
   // The texts whose first pieces tie with all of its pieces. Numbers are whole, so "AB-1" finds

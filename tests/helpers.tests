@@ -28,6 +28,16 @@ pub fn expect_finds(search: Search, found: [Str], missed: [Str], options: Option
   for text in found + missed { expect_match(text, search, options, found.has(text)) }
 }
 
+// Expects the same directly and by bounds, and from `find` once all the texts are sorted.
+pub fn expect_lookup(search: Search, found: [Str], missed: [Str], options: Options = Options {}) {
+  expect_finds(search, found, missed, options)
+
+  var texts: List<Text> = (found + missed).map(text => "{text}")
+  natural.sort(edit texts, options)
+  stretch = natural.find(texts, search, options)
+  expect texts[stretch.start..stretch.end].map(text => text[..]).sorted() == found.sorted()
+}
+
 pub fn compare_keys(a: [u8], b: [u8]) -> Comparison {
   if a < b { :before } else if a == b { :same } else { :after }
 }

@@ -2,7 +2,7 @@ import natural { LeadingZeros, Options, Search, Stretch }
 import sim
 import tasks
 import unicode
-import ./helpers { all_options, expect_finds }
+import ./helpers { all_options, expect_finds, expect_lookup }
 
 const stock: List<Text> = [
   "AB-9", "AB-0010", "AB-10", "ab-10", "AB-10-A", "AB-15", "AB-020", "AB-20", "ab-20", "AB-20-A",
@@ -85,6 +85,30 @@ test "a backward range has equal bounds" {
 
 test "a range through the start of its lower end isn't backward" {
   expect_stock(:range(:from("AB-20-A"), :through("AB-20")), 9, 10)
+}
+
+test "the digits after a point are a whole number, in a decimal as in a date" {
+  options = Options { zeros: each(LeadingZeros.all) }
+  expect_lookup(
+    :any_spelling("C-0.1uF"),
+    ["C-0.1uF", "C-0.01uF", "C-0.001uF"],
+    ["C-0.10uF"],
+    options,
+  )
+  expect_lookup(:any_spelling("2027.1.6"), ["2027.01.06"], [], options)
+  expect_lookup(:range(:from("M8x1.0"), :to("M8x1.5")), ["M8x1.0", "M8x1.5"], ["M8x1.25"], options)
+}
+
+test "the README's way to keep only the matches that are written exactly as asked" {
+  options = Options { zeros: each(LeadingZeros.all) }
+  var parts: List<Text> = ["C-0.1uF", "C-0.10uF", "C-0.01uF", "C-0.001uF"]
+  natural.sort(edit parts, options)
+
+  wanted = "C-0.1uF"
+  found = natural.find(parts, :any_spelling(wanted), options)
+  expect parts[found.start..found.end].filter(part => part == wanted) == ["C-0.1uF"]
+  expect parts.filter(part => natural.key(part, options) == natural.key(wanted, options))
+    == ["C-0.1uF"]
 }
 
 test "a custom fold reaches beyond ASCII" {
