@@ -54,7 +54,7 @@ The options can be left out.
 | | `:last` | 7, 07, 007 |
 | | `:ignored` | Zeros have no say, so the original bytes break the tie. |
 | `separators` | `:counted` (default) | A space, "-" or "_" is a character like any other. |
-| | `:ignored` | They're [skipped](#ignoring-separators), so "AB-20" is a spelling of "AB20". |
+| | `:ignored` | They're [skipped](#ignoring-separators), so "AB-20" is a spelling of "AB20". That skips minus signs too, so leave them counted if your texts have signs. |
 
 A custom fold replaces ASCII folding, so one that only maps "É" to "é" leaves "Z" before "a". It's
 never given an ASCII digit, and a digit that it returns is ordinary text.
@@ -91,6 +91,9 @@ fn main() {
 }
 ```
 
+- **If your texts have signs, leave separators counted.** A text can't say whether "-" is a sign, so
+  it's always a separator. With this option, any spelling of "PSU 12V" finds "PSU -12V", a supply of
+  the opposite polarity.
 - **An index has to be made again to use this option,** since it changes the keys. A sorted list has
   to be sorted again too.
 - The separators are just the space, "-" and "_", anywhere in a text and in runs of any length.

@@ -46,7 +46,8 @@ pub type LeadingZeros =
 pub type Separators =
   | counted  // It's a piece, like any other character.
   // It's no piece, so "AB-20" is a spelling of "AB20". It still ends a number, so "9-1" is two
-  // numbers, and is before "10".
+  // numbers, and is before "10". A minus sign is skipped too, so "PSU -12V" is a spelling of
+  // "PSU 12V". If your texts have signs, leave separators counted.
   | ignored
 
 pub data Options {

@@ -1,5 +1,5 @@
 import natural { LeadingZeros, Options, Search, Stretch }
-import ./helpers { expect_ascending, expect_finds }
+import ./helpers { expect_ascending, expect_finds, expect_lookup }
 
 const ignoring = Options { separators: :ignored }
 
@@ -62,6 +62,11 @@ test "separators are ignored at either end, and in runs" {
 
 test "points, slashes, tabs and other dashes still count" {
   expect_finds(:any_spelling("AB10"), [], ["AB.10", "AB/10", "AB\t10", "AB\u{2013}10"], ignoring)
+}
+
+test "a minus sign is a separator, so it only counts while they do" {
+  expect_lookup(:any_spelling("PSU 12V"), ["PSU 12V", "PSU -12V"], [], ignoring)
+  expect_lookup(:any_spelling("PSU 12V"), ["PSU 12V"], ["PSU -12V"])
 }
 
 test "just three characters are separators" {
