@@ -40,8 +40,9 @@ Sort other items with `natural.sort_by(edit files, file => file.name)`. Items wi
 keep their order. The name is borrowed, so if you have to build one, store it in the item first.
 
 Passing `is_before` to `sort_with` gives the same order and needs no memory for keys, but each
-comparison reads its numbers whole, so one number with millions of digits can stall the sort of a
-long list.
+comparison reads its numbers whole, and its runs of ignored separators too. So one number with
+millions of digits can stall the sort of a long list, and so can one long run of ignored separators,
+even in a text with no digits. The same goes for sorting with `compare`.
 
 The options can be left out.
 
@@ -236,7 +237,8 @@ that relate several calls.
   hand, times texts of 100 MB, each of which takes a few seconds at most.
 - A long text doesn't stall `sort`. The same script holds a list 1,000 times as large to that limit.
 - With `sort` or `sort_by`, a list of 20 or fewer costs at most twice as much for each text as a list
-  of 21 like texts. test/sort_speed.stet times every such size, in several shapes and orders.
+  of 21 like texts. test/sort_speed.stet times every such size, in several shapes and orders. It
+  also checks that a million ignored separators don't stall either sort.
 - `find` looks at a logarithmic number of texts. A test counts at most 18 in a list of 256.
 - The encoding stays the same from one version to the next. tests/key_format.tests pins the keys of
   every character, of counts of digits and zeros, and of short texts under each option.

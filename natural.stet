@@ -89,7 +89,7 @@ pub fn compare(a: Str, b: Str, options: Options = Options {}) -> Comparison {
 }
 
 // Says whether `a` comes first. To sort a list, prefer `sort` or `sort_by`, since each call of this
-// may read a long number again.
+// may read a long number, or a long run of ignored separators, again.
 pub fn is_before(a: Str, b: Str, options: Options = Options {}) -> Bool {
   claim result == (natural_order(a, b, options) == :before)
   claim terminates

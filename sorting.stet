@@ -1,6 +1,6 @@
 // Sorts, which go by key. A sort may compare one text with all the others. Comparing directly would
-// read a long number each time, which is quadratic, but two keys are only read as far as they
-// agree.
+// read a long number, or a long run of ignored separators, each time, which is quadratic. But two
+// keys are only read as far as they agree.
 
 part of natural
 

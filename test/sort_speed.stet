@@ -1,5 +1,6 @@
 // Checks that a short list costs at most twice as much to sort, for each text, as a longer list of
-// like texts. The two are timed one after the other, so the limit holds on any machine.
+// like texts. The two are timed one after the other, so the limit holds on any machine. It also
+// checks that a long run of ignored separators doesn't stall a sort.
 import natural { Options }
 import random
 import unicode
@@ -60,13 +61,15 @@ fn Batch.time_files(self) -> Duration {
   time
 }
 
-fn Batch.seconds_per_text(self, way: Way) -> F64 {
-  time = match way {
+fn Batch.time(self, way: Way) -> Duration {
+  match way {
     :texts => @time_texts()
     :files => @time_files()
   }
+}
 
-  time.float_seconds() / F64(@lists.size * @sorted.size)
+fn Batch.seconds_per_text(self, way: Way) -> F64 {
+  @time(way).float_seconds() / F64(@lists.size * @sorted.size)
 }
 
 // Says whether `short` keeps to the limit, and logs it if it doesn't.
@@ -141,9 +144,31 @@ fn check_every_size(way: Way, options: Options) -> Int {
   too_slow
 }
 
+// This takes a few milliseconds, and sorting by direct comparison takes many seconds.
+fn is_quick_past_separators(way: Way) -> Bool {
+  long = "_".repeat(1_000_000) + "z"
+  numbers = List.filled_by(10_000, i => "{i}")
+  batch = Batch {
+    lists: [[long] + numbers],
+    sorted: numbers + [long],
+    options: Options { separators: :ignored },
+  }
+
+  for _ in 0..tries {
+    if batch.time(way) < 250ms { return true }
+  }
+
+  false
+}
+
+data Stalled { way: Way }
 data TooSlow { lists: Int }
 
 fn main() {
+  for way in Way.all {
+    if not is_quick_past_separators(way) { fail Stalled { way } }
+  }
+
   others = Options { folding: :custom(unicode.fold_char), zeros: :ignored, separators: :ignored }
   lists = Way.all.sum(way => {
     check_every_size(way, Options {}) + check_every_size(way, others) + check_examples(way)
