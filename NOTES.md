@@ -1,11 +1,5 @@
 # Notes
 
-## Open questions
-- With separators ignored, should one between two digits join them, so that "12-34" is a spelling of
-  "1234"? The ticket says "as if its separators weren't there", and none of its cases has one there.
-  Joining would put "AB-9-1" after "AB-10", and "1-10" after "2-1", which breaks rule 1. So the
-  separator still ends the number. Changing that later would mean making those indexes again.
-
 ## Rules that must always hold
 1. Numbers sort by their value, however long they are: "page9" is before "page10". Each run of
    digits is a number of its own under every option, so "page9-1" is before "page10" too.

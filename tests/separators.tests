@@ -139,4 +139,6 @@ test "a separator between digits still ends a number, so numbers still sort by v
   expect_sorted(["1-02", "1 2", "1_3"])
   expect_finds(:any_spelling("1-2"), ["1 2", "01_-_02 "], ["12", "1.2"], ignoring)
   expect_finds(:starts_with("AB-1-"), ["AB-1-2", "ab1"], ["AB12"], ignoring)
+  expect_lookup(:any_spelling("AB1234"), ["AB-1234"], ["AB-12-34"], ignoring)
+  expect_lookup(:any_spelling("AB 12_34"), ["AB-12-34"], ["AB-1234"], ignoring)
 }
