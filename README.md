@@ -124,8 +124,8 @@ the options say.
 | `:through(text)` (upper) | Those, and whatever starts with the text, so through "C" includes "C-12". |
 
 **Numbers are whole,** so starts with "AB-1" finds "ab-01" and "AB-1x", but not "AB-10". A name that's
-typed only as far as the middle of a number may be missed. The digits after a point are a whole number
-too, so [decimals can find the wrong part](#decimals-can-find-the-wrong-part).
+typed only as far as the middle of a number may be missed. The digits after a point are a whole
+number too, so [decimals can find the wrong part](#decimals-can-find-the-wrong-part).
 
 ```stet
 import text/natural
@@ -207,8 +207,8 @@ options. Nothing checks that you do.
 - A key is at most five times the size of its text, plus one byte.
 - `sort` puts the texts in order, and loses or adds none.
 - `sort_by` does the same by name, and items with identical names keep their order. It's generic, so
-  that's proved for the items and names that this project gives it, such as the demo's files. A
-  claim on your own function that calls it is proved for yours.
+  that's only proved for the items and names that this project gives it, such as the demo's files.
+  To have it proved for yours, put a claim on your own function that calls it.
 - `matches` finds just what [the tables of searches](#searching) say.
 - A range holds every text that sorts between its ends.
 - `:starts_with` finds a text from its first characters, as long as the last of them isn't a digit.
@@ -236,9 +236,9 @@ that relate several calls.
   also compare texts of millions of bytes, and make their keys. bench/main.stet, which is run by
   hand, times texts of 100 MB, each of which takes a few seconds at most.
 - A long text doesn't stall `sort`. The same script holds a list 1,000 times as large to that limit.
-- With `sort` or `sort_by`, a list of 20 or fewer costs at most twice as much for each text as a list
-  of 21 like texts. test/sort_speed.stet times every such size, in several shapes and orders. It
-  also checks that a million ignored separators don't stall either sort.
+- With `sort` or `sort_by`, a list of 20 or fewer costs at most twice as much for each text as a
+  list of 21 like texts. test/sort_speed.stet times every such size, in several shapes and orders.
+  It also checks that a million ignored separators don't stall either sort.
 - `find` looks at a logarithmic number of texts. A test counts at most 18 in a list of 256.
 - The encoding stays the same from one version to the next. tests/key_format.tests pins the keys of
   every character, of counts of digits and zeros, and of short texts under each option.
