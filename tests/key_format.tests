@@ -67,6 +67,12 @@ test "each number has its own count of zeros, in order" {
   expect_key("01.000.20", Options { zeros: :last }, pieces_hex, "01" + "03" + "00")
 }
 
+test "with zeros ignored, one key can be the start of another" {
+  options = Options { zeros: :ignored }
+  expect codec.hex(natural.key("0", options)) == "31000030"
+  expect codec.hex(natural.key("00", options)) == "3100003030"
+}
+
 // This uses a fold of our own, since Unicode's may change.
 test "a custom fold's characters take the place of the text's, in the first section only" {
   options = Options { folding: :custom(unruly_fold) }

@@ -52,6 +52,11 @@ test "starts with takes numbers whole" {
   expect_finds(:starts_with("AB-1"), ["ab-01", "AB-1x"], ["AB-10", "AB-"])
 }
 
+test "zeros at the end of a start are the number 0, and not the start of another" {
+  expect_lookup(:starts_with("IMG_00"), ["IMG_0.jpg"], ["IMG_0012.jpg"])
+  expect_lookup(:starts_with("img_12"), ["IMG_0012.jpg"], ["IMG_0.jpg"])
+}
+
 test "every text starts with the empty text, which has no other spelling" {
   expect_stock(:starts_with(""), 0, 13)
   expect_stock(:any_spelling(""), 0, 0)
@@ -63,6 +68,13 @@ test "either end of a range may be open" {
   expect_stock(:range(:open, :to("AB-10")), 0, 4)
   expect_stock(:range(:open, :open), 0, 13)
   expect_finds(:range(:open, :open), ["", "\u{10ffff}"], [], each(all_options()))
+}
+
+test "a range to the empty text holds its spellings, and one through it holds every text" {
+  ignoring = Options { separators: :ignored }
+  expect_lookup(:range(:open, :to("")), [""], ["-", "a"])
+  expect_lookup(:range(:open, :to("")), ["", "-"], ["a"], ignoring)
+  expect_lookup(:range(:open, :through("")), ["", "-", "a"], [], each(Options {}, ignoring))
 }
 
 test "a backward range finds nothing" {
@@ -117,6 +129,12 @@ test "a custom fold reaches beyond ASCII" {
   expect_finds(:starts_with("ÉTÉ 9"), [], ["été 09.jpg", "été 90.jpg"])
 }
 
+test "a fold gives one character for one, so it joins no accent and splits no letter" {
+  options = Options { folding: :custom(unicode.fold_char) }
+  expect_lookup(:any_spelling("\u{e9}t\u{e9}"), ["\u{c9}T\u{c9}"], ["e\u{301}te\u{301}"], options)
+  expect_lookup(:any_spelling("Straße 1"), ["straße 01"], ["STRASSE 1"], options)
+}
+
 fn x_to_one(char: Char) -> Char {
   if char == 'x' { '1' } else { char }
 }
@@ -147,6 +165,14 @@ test "starts with holds every character that can follow, and any spelling holds 
     char = Char.of(u32(point)) else continue
     expect spellings.high <= natural.key("/{char}", options) < family.high
   }
+}
+
+test "in part of a list, find counts from the start of that part" {
+  texts: List<Text> = ["a", "p09", "p9", "p9", "p10"]
+  search = Search.any_spelling("P9")
+  expect_lookup(search, ["p09", "p9", "p9"], ["a", "p10"])
+  expect natural.find(texts, search) == Stretch { start: 1, end: 4 }
+  expect natural.find(texts[2..], search) == Stretch { start: 0, end: 2 }
 }
 
 test "a range is found among a million texts" {

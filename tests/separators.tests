@@ -64,6 +64,11 @@ test "points, slashes, tabs and other dashes still count" {
   expect_finds(:any_spelling("AB10"), [], ["AB.10", "AB/10", "AB\t10", "AB\u{2013}10"], ignoring)
 }
 
+test "a path is one text, and its folders get no special place" {
+  expect_sorted(["docs", "docs-old/a.txt", "docs.txt", "docs/a.txt", "docs2/a.txt"], Options {})
+  expect_sorted(["docs", "docs.txt", "docs/a.txt", "docs2/a.txt", "docs-old/a.txt"])
+}
+
 test "a minus sign is a separator, so it only counts while they do" {
   expect_lookup(:any_spelling("PSU 12V"), ["PSU 12V", "PSU -12V"], [], ignoring)
   expect_lookup(:any_spelling("PSU 12V"), ["PSU 12V"], ["PSU -12V"])
