@@ -1,4 +1,4 @@
-import natural { Comparison, Folding, LeadingZeros, Options, Search, Separators }
+import natural { Comparison, Folding, LeadingZeros, Options, Search, Separators, Stretch }
 import unicode
 
 // Expects each text to be before all the later ones, and the same as itself, directly and by key.
@@ -23,19 +23,29 @@ pub fn expect_match(text: Str, search: Search, options: Options, expected: Bool)
   expect (text, search, is_within) == (text, search, expected)
 }
 
-// Expects the search to find each of `found`, and none of `missed`.
-pub fn expect_finds(search: Search, found: [Str], missed: [Str], options: Options = Options {}) {
-  for text in found + missed { expect_match(text, search, options, found.has(text)) }
-}
+// Expects the search to find each of `found` and none of `missed`: directly, by its bounds, and by
+// `find` once they're all sorted.
+pub fn expect_finds(search: Search, found: [Text], missed: [Text], options: Options = Options {}) {
+  var texts = found + missed
+  for text in texts { expect_match(text, search, options, found.has(text)) }
 
-// Expects the same directly and by bounds, and from `find` once all the texts are sorted.
-pub fn expect_lookup(search: Search, found: [Str], missed: [Str], options: Options = Options {}) {
-  expect_finds(search, found, missed, options)
-
-  var texts: List<Text> = (found + missed).map(text => "{text}")
   natural.sort(edit texts, options)
   stretch = natural.find(texts, search, options)
-  expect texts[stretch.start..stretch.end].map(text => text[..]).sorted() == found.sorted()
+  expect texts[stretch.start..stretch.end].sorted() == found.sorted()
+}
+
+// Use this in place of `expect_finds` where the positions matter. It expects the search to find
+// just `sorted[start..end]`.
+pub fn expect_finds_at(
+  search: Search,
+  sorted: [Text],
+  start: Size,
+  end: Size,
+  options: Options = Options {},
+) {
+  expect_finds(search, sorted[start..end], sorted[..start] + sorted[end..], options)
+  expect natural.find(sorted, search, options) == Stretch { start, end }
+  expect natural.find([], search, options) == Stretch { start: 0, end: 0 }
 }
 
 pub fn compare_keys(a: [u8], b: [u8]) -> Comparison {

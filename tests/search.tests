@@ -2,84 +2,73 @@ import natural { LeadingZeros, Options, Search, Stretch }
 import sim
 import tasks
 import unicode
-import ./helpers { all_options, expect_finds, expect_lookup }
+import ./helpers { all_options, expect_finds, expect_finds_at }
 
 const stock: List<Text> = [
   "AB-9", "AB-0010", "AB-10", "ab-10", "AB-10-A", "AB-15", "AB-020", "AB-20", "ab-20", "AB-20-A",
   "AB-21", "AB-100", "ABC-1",
 ]
 
-// Expects the search to find just the stock from `start` to `end`.
-fn expect_stock(search: Search, start: Size, end: Size) {
-  texts = stock.map(text => text[..])
-  expect_finds(search, texts[start..end], texts[..start] + texts[end..])
-  expect natural.find(stock, search) == Stretch { start, end }
-  expect natural.find([], search) == Stretch { start: 0, end: 0 }
-}
-
 test "any spelling finds the texts whose pieces all tie" {
-  expect_stock(:any_spelling("Ab-010"), 1, 4)
-  expect_stock(:any_spelling("AB-16"), 6, 6)
+  expect_finds_at(:any_spelling("Ab-010"), stock, 1, 4)
+  expect_finds_at(:any_spelling("AB-16"), stock, 6, 6)
 }
 
 test "the rule for zeros plays no part" {
   options = Options { zeros: each(LeadingZeros.all) }
-  texts = stock.map(text => text[..])
-  expect_finds(:any_spelling("Ab-010"), texts[1..4], texts[..1] + texts[4..], options)
+  expect_finds(:any_spelling("Ab-010"), stock[1..4], stock[..1] + stock[4..], options)
 }
 
 test "case counts as the folding says" {
-  texts = stock.map(text => text[..])
-  expect_finds(:any_spelling("AB-010"), texts[1..3], texts[..1] + texts[3..], Options {
-    folding: :exact,
-  })
+  options = Options { folding: :exact }
+  expect_finds(:any_spelling("AB-010"), stock[1..3], stock[..1] + stock[3..], options)
 }
 
 test "a range holds every spelling of both its ends" {
-  expect_stock(:range(:from("AB-10"), :to("AB-20")), 1, 9)
+  expect_finds_at(:range(:from("AB-10"), :to("AB-20")), stock, 1, 9)
 }
 
 test "a range through a text also holds what starts with it" {
-  expect_stock(:range(:from("AB-10"), :through("AB-20")), 1, 10)
+  expect_finds_at(:range(:from("AB-10"), :through("AB-20")), stock, 1, 10)
   expect_finds(:range(:from("A"), :through("C")), ["a", "B-7", "C", "C-12"], ["9", "D"])
   expect_finds(:range(:from("A"), :to("C")), ["a", "B-7", "c"], ["9", "C-12", "D"])
 }
 
 test "starts with takes numbers whole" {
-  expect_stock(:starts_with("ab-10"), 1, 5)
-  expect_stock(:starts_with("ab-"), 0, 12)
-  expect_stock(:starts_with("ab-1"), 0, 0)
+  expect_finds_at(:starts_with("ab-10"), stock, 1, 5)
+  expect_finds_at(:starts_with("ab-"), stock, 0, 12)
+  expect_finds_at(:starts_with("ab-1"), stock, 0, 0)
   expect_finds(:starts_with("AB-1"), ["ab-01", "AB-1x"], ["AB-10", "AB-"])
 }
 
 test "zeros at the end of a start are the number 0, and not the start of another" {
-  expect_lookup(:starts_with("IMG_00"), ["IMG_0.jpg"], ["IMG_0012.jpg"])
-  expect_lookup(:starts_with("img_12"), ["IMG_0012.jpg"], ["IMG_0.jpg"])
+  expect_finds(:starts_with("IMG_00"), ["IMG_0.jpg"], ["IMG_0012.jpg"])
+  expect_finds(:starts_with("img_12"), ["IMG_0012.jpg"], ["IMG_0.jpg"])
 }
 
 test "every text starts with the empty text, which has no other spelling" {
-  expect_stock(:starts_with(""), 0, 13)
-  expect_stock(:any_spelling(""), 0, 0)
+  expect_finds_at(:starts_with(""), stock, 0, 13)
+  expect_finds_at(:any_spelling(""), stock, 0, 0)
   expect_finds(:any_spelling(""), [""], ["\0", "0", " ", "\u{10ffff}"])
 }
 
 test "either end of a range may be open" {
-  expect_stock(:range(:from("ab-21"), :open), 10, 13)
-  expect_stock(:range(:open, :to("AB-10")), 0, 4)
-  expect_stock(:range(:open, :open), 0, 13)
+  expect_finds_at(:range(:from("ab-21"), :open), stock, 10, 13)
+  expect_finds_at(:range(:open, :to("AB-10")), stock, 0, 4)
+  expect_finds_at(:range(:open, :open), stock, 0, 13)
   expect_finds(:range(:open, :open), ["", "\u{10ffff}"], [], each(all_options()))
 }
 
 test "a range to the empty text holds its spellings, and one through it holds every text" {
   ignoring = Options { separators: :ignored }
-  expect_lookup(:range(:open, :to("")), [""], ["-", "a"])
-  expect_lookup(:range(:open, :to("")), ["", "-"], ["a"], ignoring)
-  expect_lookup(:range(:open, :through("")), ["", "-", "a"], [], each(Options {}, ignoring))
+  expect_finds(:range(:open, :to("")), [""], ["-", "a"])
+  expect_finds(:range(:open, :to("")), ["", "-"], ["a"], ignoring)
+  expect_finds(:range(:open, :through("")), ["", "-", "a"], [], each(Options {}, ignoring))
 }
 
 test "a backward range finds nothing" {
-  expect_stock(:range(:from("AB-20"), :to("AB-10")), 6, 6)
-  expect_stock(:range(:from("AB-20-A"), :to("AB-20")), 9, 9)
+  expect_finds_at(:range(:from("AB-20"), :to("AB-10")), stock, 6, 6)
+  expect_finds_at(:range(:from("AB-20-A"), :to("AB-20")), stock, 9, 9)
 }
 
 test "a backward range has equal bounds" {
@@ -96,19 +85,19 @@ test "a backward range has equal bounds" {
 }
 
 test "a range through the start of its lower end isn't backward" {
-  expect_stock(:range(:from("AB-20-A"), :through("AB-20")), 9, 10)
+  expect_finds_at(:range(:from("AB-20-A"), :through("AB-20")), stock, 9, 10)
 }
 
 test "the digits after a point are a whole number, in a decimal as in a date" {
   options = Options { zeros: each(LeadingZeros.all) }
-  expect_lookup(
+  expect_finds(
     :any_spelling("C-0.1uF"),
     ["C-0.1uF", "C-0.01uF", "C-0.001uF"],
     ["C-0.10uF"],
     options,
   )
-  expect_lookup(:any_spelling("2027.1.6"), ["2027.01.06"], [], options)
-  expect_lookup(:range(:from("M8x1.0"), :to("M8x1.5")), ["M8x1.0", "M8x1.5"], ["M8x1.25"], options)
+  expect_finds(:any_spelling("2027.1.6"), ["2027.01.06"], [], options)
+  expect_finds(:range(:from("M8x1.0"), :to("M8x1.5")), ["M8x1.0", "M8x1.5"], ["M8x1.25"], options)
 }
 
 test "the README's way to keep only the matches that are written exactly as asked" {
@@ -131,8 +120,8 @@ test "a custom fold reaches beyond ASCII" {
 
 test "a fold gives one character for one, so it joins no accent and splits no letter" {
   options = Options { folding: :custom(unicode.fold_char) }
-  expect_lookup(:any_spelling("\u{e9}t\u{e9}"), ["\u{c9}T\u{c9}"], ["e\u{301}te\u{301}"], options)
-  expect_lookup(:any_spelling("Straße 1"), ["straße 01"], ["STRASSE 1"], options)
+  expect_finds(:any_spelling("\u{e9}t\u{e9}"), ["\u{c9}T\u{c9}"], ["e\u{301}te\u{301}"], options)
+  expect_finds(:any_spelling("Straße 1"), ["straße 01"], ["STRASSE 1"], options)
 }
 
 fn x_to_one(char: Char) -> Char {
@@ -169,10 +158,8 @@ test "starts with holds every character that can follow, and any spelling holds 
 
 test "in part of a list, find counts from the start of that part" {
   texts: List<Text> = ["a", "p09", "p9", "p9", "p10"]
-  search = Search.any_spelling("P9")
-  expect_lookup(search, ["p09", "p9", "p9"], ["a", "p10"])
-  expect natural.find(texts, search) == Stretch { start: 1, end: 4 }
-  expect natural.find(texts[2..], search) == Stretch { start: 0, end: 2 }
+  expect_finds_at(:any_spelling("P9"), texts, 1, 4)
+  expect_finds_at(:any_spelling("P9"), texts[2..], 0, 2)
 }
 
 test "a range is found among a million texts" {

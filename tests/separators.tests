@@ -1,5 +1,5 @@
 import natural { LeadingZeros, Options, Search, Stretch }
-import ./helpers { expect_ascending, expect_finds, expect_lookup }
+import ./helpers { expect_ascending, expect_finds, expect_finds_at }
 
 const ignoring = Options { separators: :ignored }
 
@@ -12,13 +12,6 @@ fn expect_sorted(texts: [Text], options: Options = ignoring) {
   var sorted = texts.reversed()
   natural.sort(edit sorted, options)
   expect sorted == texts
-}
-
-// Expects the search to find just the stock from `start` to `end`.
-fn expect_stock(search: Search, start: Size, end: Size) {
-  texts = stock.map(text => text[..])
-  expect_finds(search, texts[start..end], texts[..start] + texts[end..], ignoring)
-  expect natural.find(stock, search, ignoring) == Stretch { start, end }
 }
 
 test "with separators ignored, what follows them decides" {
@@ -49,11 +42,11 @@ test "with no options, every call counts separators" {
 }
 
 test "a search ignores the separators in its own texts too" {
-  expect_stock(:range(:from("AB-9"), :to("AB-30")), 1, 4)
-  expect_stock(:any_spelling("ab20"), 2, 3)
-  expect_stock(:starts_with("a b"), 0, 5)
-  expect_stock(:any_spelling("A-B 031"), 4, 4)
-  expect_stock(:range(:from("_ab 9_"), :through("a-b-")), 1, 5)
+  expect_finds_at(:range(:from("AB-9"), :to("AB-30")), stock, 1, 4, ignoring)
+  expect_finds_at(:any_spelling("ab20"), stock, 2, 3, ignoring)
+  expect_finds_at(:starts_with("a b"), stock, 0, 5, ignoring)
+  expect_finds_at(:any_spelling("A-B 031"), stock, 4, 4, ignoring)
+  expect_finds_at(:range(:from("_ab 9_"), :through("a-b-")), stock, 1, 5, ignoring)
 }
 
 test "separators are ignored at either end, and in runs" {
@@ -70,8 +63,8 @@ test "a path is one text, and its folders get no special place" {
 }
 
 test "a minus sign is a separator, so it only counts while they do" {
-  expect_lookup(:any_spelling("PSU 12V"), ["PSU 12V", "PSU -12V"], [], ignoring)
-  expect_lookup(:any_spelling("PSU 12V"), ["PSU 12V"], ["PSU -12V"])
+  expect_finds(:any_spelling("PSU 12V"), ["PSU 12V", "PSU -12V"], [], ignoring)
+  expect_finds(:any_spelling("PSU 12V"), ["PSU 12V"], ["PSU -12V"])
 }
 
 test "just three characters are separators" {
@@ -144,6 +137,6 @@ test "a separator between digits still ends a number, so numbers still sort by v
   expect_sorted(["1-02", "1 2", "1_3"])
   expect_finds(:any_spelling("1-2"), ["1 2", "01_-_02 "], ["12", "1.2"], ignoring)
   expect_finds(:starts_with("AB-1-"), ["AB-1-2", "ab1"], ["AB12"], ignoring)
-  expect_lookup(:any_spelling("AB1234"), ["AB-1234"], ["AB-12-34"], ignoring)
-  expect_lookup(:any_spelling("AB 12_34"), ["AB-12-34"], ["AB-1234"], ignoring)
+  expect_finds(:any_spelling("AB1234"), ["AB-1234"], ["AB-12-34"], ignoring)
+  expect_finds(:any_spelling("AB 12_34"), ["AB-12-34"], ["AB-1234"], ignoring)
 }
