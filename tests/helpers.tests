@@ -1,8 +1,9 @@
 import natural { Comparison, Folding, LeadingZeros, Options, Search, Separators, Stretch }
 import unicode
 
-// Expects each text to be before all the later ones, and the same as itself, directly and by key.
-pub fn expect_ascending(texts: [Str], options: Options = Options {}) {
+// Expects each text to be before all the later ones, and the same as itself, directly and by key,
+// and `sort` to put them in that order.
+pub fn expect_ascending(texts: [Text], options: Options = Options {}) {
   keys = texts.map(text => natural.key(text, options))
   for i, a in texts {
     for j, b in texts {
@@ -12,6 +13,10 @@ pub fn expect_ascending(texts: [Str], options: Options = Options {}) {
       expect (a, b, compare_keys(keys[i], keys[j])) == (a, b, expected)
     }
   }
+
+  var sorted = texts.reversed()
+  natural.sort(edit sorted, options)
+  expect sorted == texts
 }
 
 // Expects the search to find the text, or to miss it, both directly and by its bounds.

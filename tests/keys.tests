@@ -10,12 +10,11 @@ test "keys keep their order where a count of digits takes another byte" {
     texts.push("9".repeat(size) + "a")
   }
 
-  expect_ascending(texts.map(text => text[..]))
+  expect_ascending(texts)
 }
 
 test "keys keep their order where a count of zeros takes another byte" {
-  texts = sizes_around_a_new_byte.map(size => "0".repeat(size) + "7-07")
-  rising = texts.map(text => text[..])
+  rising = sizes_around_a_new_byte.map(size => "0".repeat(size) + "7-07")
   expect_ascending(rising, Options { zeros: :last })
   expect_ascending(rising.reversed(), Options { zeros: :first })
 }

@@ -5,24 +5,15 @@ const ignoring = Options { separators: :ignored }
 
 const stock: List<Text> = ["AB_5", "ab-9", "AB 20", "AB30", "AB-100"]
 
-// Expects the texts to be in order directly and by key, and `sort` to give them back as they are.
-fn expect_sorted(texts: [Text], options: Options = ignoring) {
-  expect_ascending(texts.map(text => text[..]), options)
-
-  var sorted = texts.reversed()
-  natural.sort(edit sorted, options)
-  expect sorted == texts
-}
-
 test "with separators ignored, what follows them decides" {
-  expect_sorted(stock)
-  expect_sorted(["Dean", "de-la-Cruz", "Devon", "De Witt"])
+  expect_ascending(stock, ignoring)
+  expect_ascending(["Dean", "de-la-Cruz", "Devon", "De Witt"], ignoring)
 }
 
 // Each call has its own default, and the proofs are only about the options that it ends up with.
 test "with no options, every call counts separators" {
   ascending: List<Text> = ["AB 20", "ab-9", "AB-100", "AB30", "AB_5"]
-  expect_sorted(ascending, Options {})
+  expect_ascending(ascending)
   expect natural.compare("AB 20", "ab-9") == :before
   expect natural.is_before("AB 20", "ab-9")
   expect natural.key("AB 20") < natural.key("ab-9")
@@ -58,8 +49,8 @@ test "points, slashes, tabs and other dashes still count" {
 }
 
 test "a path is one text, and its folders get no special place" {
-  expect_sorted(["docs", "docs-old/a.txt", "docs.txt", "docs/a.txt", "docs2/a.txt"], Options {})
-  expect_sorted(["docs", "docs.txt", "docs/a.txt", "docs2/a.txt", "docs-old/a.txt"])
+  expect_ascending(["docs", "docs-old/a.txt", "docs.txt", "docs/a.txt", "docs2/a.txt"])
+  expect_ascending(["docs", "docs.txt", "docs/a.txt", "docs2/a.txt", "docs-old/a.txt"], ignoring)
 }
 
 test "a minus sign is a separator, so it only counts while they do" {
@@ -84,8 +75,8 @@ test "starts with still takes numbers whole" {
 test "a text of separators alone is a spelling of the empty text" {
   expect_finds(:starts_with("-"), ["", "a"], [], ignoring)
   expect_finds(:any_spelling("- _"), [""], ["a"], ignoring)
-  expect_sorted(["", "__", "!"])
-  expect_sorted(["!", "__"], Options {})
+  expect_ascending(["", "__", "!"], ignoring)
+  expect_ascending(["!", "__"])
 }
 
 test "case can count while separators don't" {
@@ -112,29 +103,29 @@ fn trip_on_separator(char: Char) -> Char {
 
 test "a custom fold isn't given an ignored separator" {
   options = Options { ..ignoring, folding: :custom(trip_on_separator) }
-  expect_sorted(["-", " a_", "a-b"], options)
+  expect_ascending(["-", " a_", "a-b"], options)
   expect_finds(:starts_with("_a "), ["a-b"], ["-"], options)
 }
 
 test "leading zeros decide before separators do" {
-  expect_sorted(["A_007", "A 07", "A-7"], Options { ..ignoring, zeros: :first })
-  expect_sorted(["A-7", "A 07", "A_007"], Options { ..ignoring, zeros: :last })
-  expect_sorted(["A 07", "A-7", "A_007"], Options { ..ignoring, zeros: :ignored })
+  expect_ascending(["A_007", "A 07", "A-7"], Options { ..ignoring, zeros: :first })
+  expect_ascending(["A-7", "A 07", "A_007"], Options { ..ignoring, zeros: :last })
+  expect_ascending(["A 07", "A-7", "A_007"], Options { ..ignoring, zeros: :ignored })
 }
 
 test "a run of separators can be of any length" {
-  expect_sorted(["a1", "a{"_".repeat(1_000_000)}2", "a10"])
+  expect_ascending(["a1", "a{"_".repeat(1_000_000)}2", "a10"], ignoring)
 }
 
 test "the original bytes break a tie between separators, so only identical texts are the same" {
   options = Options { ..ignoring, zeros: each(LeadingZeros.all) }
-  expect_sorted(["AB 20", "AB-20", "AB20", "AB20-", "AB_20", "ab 20"], options)
+  expect_ascending(["AB 20", "AB-20", "AB20", "AB20-", "AB_20", "ab 20"], options)
 }
 
 test "a separator between digits still ends a number, so numbers still sort by value" {
-  expect_sorted(["AB9", "AB-9-1", "AB 10", "AB91"])
-  expect_sorted(["1-9", "1 10", "2_1", "10-0"])
-  expect_sorted(["1-02", "1 2", "1_3"])
+  expect_ascending(["AB9", "AB-9-1", "AB 10", "AB91"], ignoring)
+  expect_ascending(["1-9", "1 10", "2_1", "10-0"], ignoring)
+  expect_ascending(["1-02", "1 2", "1_3"], ignoring)
   expect_finds(:any_spelling("1-2"), ["1 2", "01_-_02 "], ["12", "1.2"], ignoring)
   expect_finds(:starts_with("AB-1-"), ["AB-1-2", "ab1"], ["AB12"], ignoring)
   expect_finds(:any_spelling("AB1234"), ["AB-1234"], ["AB-12-34"], ignoring)
