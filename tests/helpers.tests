@@ -110,6 +110,16 @@ pub fn spell(fragments: [Fragment]) -> Text {
   text
 }
 
+// Every character, in order of code point.
+pub fn all_chars() -> List<Char> {
+  var chars = List<Char>()
+  for point in 0..=0x10_ffff {
+    if Char.of(u32(point)) is some(char) { chars.push(char) }
+  }
+
+  chars
+}
+
 // Every text of up to `max_chars` characters from the alphabet.
 pub fn all_texts(alphabet: Str, max_chars: Int) -> List<Text> {
   var texts: List<Text> = [""]

@@ -4,7 +4,7 @@
 import codec
 import natural { Folding, LeadingZeros, Options }
 import sha256 { Sha256 }
-import ./helpers { all_texts, unruly_fold }
+import ./helpers { all_chars, all_texts, unruly_fold }
 
 // The arguments in hex are the key's first two sections.
 fn expect_key(text: Str, options: Options, pieces_hex: Str, zeros_hex: Str) {
@@ -109,11 +109,7 @@ fn fingerprint(texts: [Text], options: Options) -> Text {
 
 test "no character's key changes" {
   set_time_limit(120s)
-  var texts = List<Text>()
-  for point in 0..=0x10_ffff {
-    if Char.of(u32(point)) is some(char) { texts.push("{char}") }
-  }
-
+  texts = all_chars().map(char => "{char}")
   expect fingerprint(texts, Options { folding: :exact }) == "2cb913c6d5110172"
   expect fingerprint(texts, Options { folding: :ascii }) == "159a7fa57197b205"
 }

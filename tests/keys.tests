@@ -1,5 +1,5 @@
 import natural { LeadingZeros, Options }
-import ./helpers { all_options, expect_ascending, unruly_fold }
+import ./helpers { all_chars, all_options, expect_ascending, unruly_fold }
 
 const sizes_around_a_new_byte = [1, 2, 254, 255, 256, 509, 510, 511, 65_535, 65_536]
 
@@ -22,8 +22,7 @@ test "keys keep their order where a count of zeros takes another byte" {
 test "every character's key is above the one before, whatever follows that" {
   options = Options { folding: :exact }
   var previous = natural.key("", options)
-  for point in 0..=0x10_ffff {
-    char = Char.of(u32(point)) else continue
+  for char in all_chars() {
     expect previous < natural.key("{char}", options)
     previous = natural.key("{char}\u{10ffff}", options)
   }

@@ -2,7 +2,7 @@ import natural { LeadingZeros, Options, Search, Stretch }
 import sim
 import tasks
 import unicode
-import ./helpers { all_options, expect_finds, expect_finds_at }
+import ./helpers { all_chars, all_options, expect_finds, expect_finds_at }
 
 const stock: List<Text> = [
   "AB-9", "AB-0010", "AB-10", "ab-10", "AB-10-A", "AB-15", "AB-020", "AB-20", "ab-20", "AB-20-A",
@@ -150,8 +150,7 @@ test "starts with holds every character that can follow, and any spelling holds 
   options = Options { folding: :exact }
   family = natural.bounds(:starts_with("/"), options)
   spellings = natural.bounds(:any_spelling("/"), options)
-  for point in 0..=0x10_ffff {
-    char = Char.of(u32(point)) else continue
+  for char in all_chars() {
     expect spellings.high <= natural.key("/{char}", options) < family.high
   }
 }

@@ -1,5 +1,5 @@
 import natural { LeadingZeros, Options, Search, Stretch }
-import ./helpers { expect_ascending, expect_finds, expect_finds_at }
+import ./helpers { all_chars, expect_ascending, expect_finds, expect_finds_at }
 
 const ignoring = Options { separators: :ignored }
 
@@ -60,8 +60,7 @@ test "a minus sign is a separator, so it only counts while they do" {
 
 test "just three characters are separators" {
   var separators = ""
-  for point in 0..=0x10_ffff {
-    char = Char.of(u32(point)) else continue
+  for char in all_chars() {
     if natural.matches("{char}", :any_spelling(""), ignoring) { separators.push_char(char) }
   }
 
