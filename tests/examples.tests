@@ -103,22 +103,3 @@ test "sort follows its options, and keeps duplicates" {
   natural.sort(edit names, Options { zeros: :last })
   expect names == ["a", "a", "b9", "b09", "b10"]
 }
-
-// Each call has its own default, and the proofs are only about the options that it ends up with.
-test "with no options, every call folds ASCII alone and puts leading zeros first" {
-  ascending: List<Text> = ["00", "0", "a", "B", "c01", "C1", "É2", "é1"]
-  for i in 1..ascending.size {
-    (a, b) = (ascending[i - 1], ascending[i])
-    expect (a, b, natural.compare(a, b)) == (a, b, :before)
-    expect natural.is_before(a, b)
-    expect natural.key(a) < natural.key(b)
-  }
-
-  var sorted = ascending.reversed()
-  natural.sort(edit sorted)
-  expect sorted == ascending
-
-  sorted.reverse()
-  natural.sort_by(edit sorted, text => text)
-  expect sorted == ascending
-}

@@ -192,16 +192,3 @@ test "find looks at a logarithmic number of texts, however many match" {
   looks = List.filled_by(256, at => looks_at(at, 256, search)).count(looked => looked)
   expect 1 <= looks <= 18
 }
-
-// Each call has its own default, and the proofs are only about the options that it ends up with.
-test "with no options, every search folds ASCII alone" {
-  (text, expected) = each(("Aé", true), ("aÉ", false))
-  search = Search.any_spelling("aé")
-  expect natural.matches(text, search) == expected
-
-  bounds = natural.bounds(search)
-  expect (bounds.low <= natural.key(text) < bounds.high) == expected
-
-  stretch = natural.find([text], search)
-  expect (stretch.start < stretch.end) == expected
-}

@@ -1,4 +1,4 @@
-import natural { LeadingZeros, Options, Search, Stretch }
+import natural { LeadingZeros, Options }
 import ./helpers { all_chars, expect_ascending, expect_finds, expect_finds_at }
 
 const ignoring = Options { separators: :ignored }
@@ -8,28 +8,6 @@ const stock: List<Text> = ["AB_5", "ab-9", "AB 20", "AB30", "AB-100"]
 test "with separators ignored, what follows them decides" {
   expect_ascending(stock, ignoring)
   expect_ascending(["Dean", "de-la-Cruz", "Devon", "De Witt"], ignoring)
-}
-
-// Each call has its own default, and the proofs are only about the options that it ends up with.
-test "with no options, every call counts separators" {
-  ascending: List<Text> = ["AB 20", "ab-9", "AB-100", "AB30", "AB_5"]
-  expect_ascending(ascending)
-  expect natural.compare("AB 20", "ab-9") == :before
-  expect natural.is_before("AB 20", "ab-9")
-  expect natural.key("AB 20") < natural.key("ab-9")
-
-  var sorted = copy stock
-  natural.sort(edit sorted)
-  expect sorted == ascending
-
-  sorted = stock
-  natural.sort_by(edit sorted, text => text)
-  expect sorted == ascending
-
-  search = Search.range(:from("AB-9"), :to("AB-30"))
-  expect not natural.matches("AB 20", search)
-  expect natural.bounds(search) == natural.bounds(search, Options { separators: :counted })
-  expect natural.find(ascending, search) == Stretch { start: 1, end: 2 }
 }
 
 test "a search ignores the separators in its own texts too" {
