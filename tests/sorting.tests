@@ -1,6 +1,20 @@
 import natural { Options }
 import ./helpers { Fragment, all_options, spell }
 
+test "is_before sorts a list" {
+  var names: List<Text> = ["b10", "a", "b9"]
+  names.sort_with((a, b) => natural.is_before(a, b))
+  expect names == ["a", "b9", "b10"]
+}
+
+test "sort follows its options, and keeps duplicates" {
+  var names: List<Text> = ["b10", "b09", "a", "b9", "a"]
+  natural.sort(edit names)
+  expect names == ["a", "a", "b09", "b9", "b10"]
+  natural.sort(edit names, Options { zeros: :last })
+  expect names == ["a", "a", "b9", "b09", "b10"]
+}
+
 data File { name: Text, size: Int }
 
 test "files sort by name, and those with identical names keep their order" {

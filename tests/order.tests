@@ -89,17 +89,3 @@ test "in a chain, the next comparison only breaks a tie" {
   expect Comparison.after.then(next) == :after
   expect Comparison.same.then(next) == next
 }
-
-test "is_before sorts a list" {
-  var names: List<Text> = ["b10", "a", "b9"]
-  names.sort_with((a, b) => natural.is_before(a, b))
-  expect names == ["a", "b9", "b10"]
-}
-
-test "sort follows its options, and keeps duplicates" {
-  var names: List<Text> = ["b10", "b09", "a", "b9", "a"]
-  natural.sort(edit names)
-  expect names == ["a", "a", "b09", "b9", "b10"]
-  natural.sort(edit names, Options { zeros: :last })
-  expect names == ["a", "a", "b9", "b09", "b10"]
-}
