@@ -3,12 +3,7 @@
 import natural { Options, Search, Separators }
 import random
 import unicode
-
-fn timed(work: fn()) -> Duration {
-  start = Clock.monotonic()
-  work()
-  Clock.monotonic() - start
-}
+import /test/timing { timed }
 
 fn time_sorts(prefix: Str) {
   var rng = random.new(1)

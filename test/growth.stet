@@ -4,6 +4,7 @@
 import natural { Bounds, Folding, LeadingZeros, Options, Search }
 import random
 import unicode
+import ./timing { check_limit, timed }
 
 const short_repeats = 250
 const short_list_size = 40
@@ -12,9 +13,7 @@ const short_calls = 1000
 // Linear work gives about 1, a sort's n log n about 3, and quadratic work up to `short_calls`. The
 // rest is room for long texts, which miss the processor's cache and need fresh memory for their
 // keys.
-const max_ratio = 50
-
-// A busy machine can slow any one try, but quadratic work is slow in all of them.
+const max_ratio = 50.0
 const tries = 5
 
 // Two texts, with each # standing for its unit repeated. They tie until their ends, if the options
@@ -61,20 +60,19 @@ type Call = compare | is_before | key | matches | bounds
 fn Pair.time(self, call: Call, times: Size) -> Duration {
   is_a_first = @a_key < @b_key
   is_b_found = @bounds.low <= @b_key < @bounds.high
-  start = Clock.monotonic()
-  for _ in 0..times {
-    agrees = match call {
-      :compare => (natural.compare(@a, @b, @options) == :before) == is_a_first
-      :is_before => natural.is_before(@a, @b, @options) == is_a_first
-      :key => natural.key(@b, @options) == @b_key
-      :matches => natural.matches(@b, @search, @options) == is_b_found
-      :bounds => natural.bounds(@search, @options) == @bounds
+  timed(() => {
+    for _ in 0..times {
+      agrees = match call {
+        :compare => (natural.compare(@a, @b, @options) == :before) == is_a_first
+        :is_before => natural.is_before(@a, @b, @options) == is_a_first
+        :key => natural.key(@b, @options) == @b_key
+        :matches => natural.matches(@b, @search, @options) == is_b_found
+        :bounds => natural.bounds(@search, @options) == @bounds
+      }
+
+      if not agrees { panic("a call disagrees with the keys") }
     }
-
-    if not agrees { panic("a call disagrees with the keys") }
-  }
-
-  Clock.monotonic() - start
+  })
 }
 
 // A list of short numbers, and among them one text that's longer than all of them together.
@@ -107,9 +105,9 @@ fn ListShape.texts(self, size: Size) -> List<Text> {
 
 fn time_sort(texts: [Text], options: Options, times: Size) -> Duration {
   var lists = List.filled(times, copy texts)
-  start = Clock.monotonic()
-  for edit list in lists { natural.sort(edit list, options) }
-  time = Clock.monotonic() - start
+  time = timed(() => {
+    for edit list in lists { natural.sort(edit list, options) }
+  })
 
   if lists.any(list => natural.is_before(list[list.size - 1], list[0], options)) {
     panic("a list isn't sorted")
@@ -118,17 +116,15 @@ fn time_sort(texts: [Text], options: Options, times: Size) -> Duration {
   time
 }
 
-fn grows_in_step(time_short_calls: fn() -> Duration, time_long_call: fn() -> Duration) -> Bool {
-  for _ in 0..tries {
-    (short_time, long_time) = (time_short_calls(), time_long_call())
-    if long_time <= short_time * max_ratio { return true }
-    Log.line("one long call took {long_time}, and {short_calls} short ones took {short_time}")
-  }
-
-  false
+fn check_growth(what: Str, time_short_calls: fn() -> Duration, time_long_call: fn() -> Duration) {
+  check_limit("{what}: one long call against {short_calls} short ones", max_ratio, tries, () => {
+    short_time = time_short_calls()
+    time_long_call().float_seconds() / short_time.float_seconds()
+  })
 }
 
-fn all_options() -> List<Options> {
+// The options that growth is checked under.
+fn options_to_time() -> List<Options> {
   foldings: List<Folding> = [:exact, :ascii, :custom(unicode.fold_char)]
   counting = foldings.flat_map(folding => LeadingZeros.all.map(zeros => Options { folding, zeros }))
 
@@ -147,30 +143,26 @@ fn all_list_shapes() -> List<ListShape> {
   shapes
 }
 
-data TooSlow { what: Text }
-
 fn check_calls(shape: Shape, options: Options) {
   short = shape.pair(short_repeats, options)
   long = shape.pair(short_repeats * short_calls, options)
   for call in Call.all {
-    if not grows_in_step(() => short.time(call, short_calls), () => long.time(call, 1)) {
-      fail TooSlow { what: "{call.name} on {shape.name}, with {options}" }
-    }
+    what = "{call.name} on {shape.name}, with {options}"
+    check_growth(what, () => short.time(call, short_calls), () => long.time(call, 1))
   }
 }
 
 fn check_sort(shape: ListShape, options: Options) {
   (short, long) = (shape.texts(short_list_size), shape.texts(short_list_size * short_calls))
-  if not grows_in_step(
+  check_growth(
+    "sort on {shape}, with {options}",
     () => time_sort(short, options, short_calls),
     () => time_sort(long, options, 1),
-  ) {
-    fail TooSlow { what: "sort on {shape}, with {options}" }
-  }
+  )
 }
 
 fn main() {
-  for options in all_options() {
+  for options in options_to_time() {
     for shape in Shape.all { check_calls(shape, options) }
     for shape in all_list_shapes() { check_sort(shape, options) }
   }

@@ -4,11 +4,10 @@
 import natural { Options }
 import random
 import unicode
+import ./timing { check_limit, timed }
 
 const long_size = 21
-const max_ratio = 2
-
-// A busy machine can slow any one try, but needless work is slow in all of them.
+const max_ratio = 2.0
 const tries = 7
 
 // The README's two ways to sort.
@@ -33,12 +32,6 @@ fn Batch.new(sorted: [Text], order: Order, count: Size, options: Options = Optio
   }
 
   Batch { lists, sorted: sorted.list(), options }
-}
-
-fn timed(work: fn()) -> Duration {
-  start = Clock.monotonic()
-  work()
-  Clock.monotonic() - start
 }
 
 fn Batch.time_texts(self) -> Duration {
@@ -72,17 +65,11 @@ fn Batch.seconds_per_text(self, way: Way) -> F64 {
   @time(way).float_seconds() / F64(@lists.size * @sorted.size)
 }
 
-// Says whether `short` keeps to the limit, and logs it if it doesn't.
-fn keeps_pace(what: Str, short: Batch, long: Batch, way: Way) -> Bool {
-  var lowest = F64.infinity()
-  for _ in 0..tries {
-    ratio = short.seconds_per_text(way) / long.seconds_per_text(way)
-    if ratio <= F64(max_ratio) { return true }
-    lowest = min(lowest, ratio)
-  }
-
-  Log.line("{short.sorted.size} {way.name} of {what} cost {lowest.to_fixed(1)} times as much")
-  false
+fn check_cost(shape: Str, short: Batch, long: Batch, way: Way) {
+  what = "{short.sorted.size} {way.name} of {shape}: the cost of each against that in {long_size}"
+  check_limit(what, max_ratio, tries, () => {
+    short.seconds_per_text(way) / long.seconds_per_text(way)
+  })
 }
 
 fn megabyte_texts(size: Size) -> Batch {
@@ -93,11 +80,10 @@ fn photo_folders(size: Size) -> Batch {
   Batch.new(List.filled_by(size, i => "Holiday photo {i + 1} (2026-08-14).jpg"), :shuffled, 50_000)
 }
 
-// Returns how many short lists were too slow.
-fn check_examples(way: Way) -> Int {
+fn check_examples(way: Way) {
   long = megabyte_texts(long_size)
-  [20, 10, 5].count(size => not keeps_pace("a megabyte", megabyte_texts(size), long, way))
-    + Int(not keeps_pace("photos", photo_folders(20), photo_folders(long_size), way))
+  for size in [20, 10, 5] { check_cost("a megabyte", megabyte_texts(size), long, way) }
+  check_cost("photos", photo_folders(20), photo_folders(long_size), way)
 }
 
 // Each # stands for a text's number, each % for that number spelled in capitals and small letters,
@@ -128,24 +114,19 @@ fn Shape.batch(self, size: Size, order: Order, options: Options) -> Batch {
   Batch.new(texts, order, bytes_in_a_batch.ceil_div(texts.sum(text => text.size)), options)
 }
 
-// Returns how many short lists were too slow.
-fn check_every_size(way: Way, options: Options) -> Int {
-  var too_slow = 0
+fn check_every_size(way: Way, options: Options) {
   for shape in Shape.all {
     for order in Order.all {
       long = shape.batch(long_size, order, options)
       for size in 1..long_size {
-        short = shape.batch(size, order, options)
-        if not keeps_pace("{shape.name}, {order.name}", short, long, way) { too_slow += 1 }
+        check_cost("{shape.name}, {order.name}", shape.batch(size, order, options), long, way)
       }
     }
   }
-
-  too_slow
 }
 
 // This takes a few milliseconds, and sorting by direct comparison takes many seconds.
-fn is_quick_past_separators(way: Way) -> Bool {
+fn check_long_separators(way: Way) {
   long = "_".repeat(1_000_000) + "z"
   numbers = List.filled_by(10_000, i => "{i}")
   batch = Batch {
@@ -154,25 +135,17 @@ fn is_quick_past_separators(way: Way) -> Bool {
     options: Options { separators: :ignored },
   }
 
-  for _ in 0..tries {
-    if batch.time(way) < 250ms { return true }
-  }
-
-  false
+  check_limit("seconds to sort {way.name} past separators", 0.25, tries, () => {
+    batch.time(way).float_seconds()
+  })
 }
 
-data Stalled { way: Way }
-data TooSlow { lists: Int }
-
 fn main() {
-  for way in Way.all {
-    if not is_quick_past_separators(way) { fail Stalled { way } }
-  }
-
   others = Options { folding: :custom(unicode.fold_char), zeros: :ignored, separators: :ignored }
-  lists = Way.all.sum(way => {
-    check_every_size(way, Options {}) + check_every_size(way, others) + check_examples(way)
-  })
-
-  if lists > 0 { fail TooSlow { lists } }
+  for way in Way.all {
+    check_long_separators(way)
+    check_every_size(way, Options {})
+    check_every_size(way, others)
+    check_examples(way)
+  }
 }
