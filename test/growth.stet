@@ -2,8 +2,8 @@
 // as long as many calls on short ones with as many bytes in all. Unlike a time limit, that holds on
 // any machine, and it shows quadratic work even where that runs at the speed of memcmp.
 import natural { Bounds, Folding, LeadingZeros, Options, Search }
-import random
 import unicode
+import ./sort_batch { Batch, Order }
 import ./timing { check_limit, timed }
 
 const short_repeats = 250
@@ -76,8 +76,8 @@ fn Pair.time(self, call: Call, times: Size) -> Duration {
 }
 
 // A list of short numbers, and among them one text that's longer than all of them together.
-data ListShape { order: Order, place: Place, outlier: Outlier }
-type Order = rising | falling | shuffled | all_same
+data ListShape { numbers: Numbers, place: Place, outlier: Outlier }
+type Numbers = all_same | distinct(Order)
 type Place = front | middle | back
 
 table Outlier | pattern: Str | unit: Str {
@@ -87,11 +87,11 @@ table Outlier | pattern: Str | unit: Str {
   letters     | "1#"         | "A"
 }
 
-fn ListShape.texts(self, size: Size) -> List<Text> {
-  var texts = List.filled_by(size, i => if @order == :all_same { "1" } else { "{i + 1}" })
-  var rng = random.new(1)
-  if @order == :falling { texts.reverse() }
-  if @order == :shuffled { rng.shuffle(edit texts) }
+fn ListShape.batch(self, size: Size, count: Size, options: Options) -> Batch {
+  var batch = match @numbers {
+    :all_same => Batch.new(List.filled(size, "1"), :rising, count, options)
+    :distinct(order) => Batch.new(List.filled_by(size, i => "{i + 1}"), order, count, options)
+  }
 
   at = match @place {
     :front => 0
@@ -99,21 +99,8 @@ fn ListShape.texts(self, size: Size) -> List<Text> {
     :back => size
   }
 
-  texts.insert(at, @outlier.pattern.replace("#", @outlier.unit.repeat(50 * size)))
-  texts
-}
-
-fn time_sort(texts: [Text], options: Options, times: Size) -> Duration {
-  var lists = List.filled(times, copy texts)
-  time = timed(() => {
-    for edit list in lists { natural.sort(edit list, options) }
-  })
-
-  if lists.any(list => natural.is_before(list[list.size - 1], list[0], options)) {
-    panic("a list isn't sorted")
-  }
-
-  time
+  batch.insert(at, @outlier.pattern.replace("#", @outlier.unit.repeat(50 * size)))
+  batch
 }
 
 fn check_growth(what: Str, time_short_calls: fn() -> Duration, time_long_call: fn() -> Duration) {
@@ -134,9 +121,9 @@ fn options_to_time() -> List<Options> {
 
 fn all_list_shapes() -> List<ListShape> {
   var shapes = List<ListShape>()
-  for order in Order.all {
+  for numbers in [Numbers.all_same, :distinct(:rising), :distinct(:falling), :distinct(:shuffled)] {
     for place in Place.all {
-      for outlier in Outlier.all { shapes.push(ListShape { order, place, outlier }) }
+      for outlier in Outlier.all { shapes.push(ListShape { numbers, place, outlier }) }
     }
   }
 
@@ -153,12 +140,10 @@ fn check_calls(shape: Shape, options: Options) {
 }
 
 fn check_sort(shape: ListShape, options: Options) {
-  (short, long) = (shape.texts(short_list_size), shape.texts(short_list_size * short_calls))
-  check_growth(
-    "sort on {shape}, with {options}",
-    () => time_sort(short, options, short_calls),
-    () => time_sort(long, options, 1),
-  )
+  short = shape.batch(short_list_size, short_calls, options)
+  long = shape.batch(short_list_size * short_calls, 1, options)
+  what = "sort on {shape}, with {options}"
+  check_growth(what, () => short.time(:texts), () => long.time(:texts))
 }
 
 fn main() {

@@ -2,68 +2,13 @@
 // like texts. The two are timed one after the other, so the limit holds on any machine. It also
 // checks that a long run of ignored separators doesn't stall a sort.
 import natural { Options }
-import random
 import unicode
-import ./timing { check_limit, timed }
+import ./sort_batch { Batch, Order, Way }
+import ./timing { check_limit }
 
 const long_size = 21
 const max_ratio = 2.0
 const tries = 7
-
-// The README's two ways to sort.
-type Way = texts | files
-
-data File { name: Text }
-
-// Lists that each hold the same texts.
-data Batch { lists: List<List<Text>>, sorted: List<Text>, options: Options }
-
-type Order = rising | falling | nearly_falling | shuffled
-
-fn Batch.new(sorted: [Text], order: Order, count: Size, options: Options = Options {}) -> Batch {
-  var lists = List.filled(count, sorted.list()), rng = random.new(1)
-  for edit list in lists {
-    match order {
-      :rising => {}
-      :falling => list.reverse()
-      :nearly_falling => list[1..].reverse()
-      :shuffled => rng.shuffle(edit list)
-    }
-  }
-
-  Batch { lists, sorted: sorted.list(), options }
-}
-
-fn Batch.time_texts(self) -> Duration {
-  var lists = copy @lists
-  time = timed(() => {
-    for edit list in lists { natural.sort(edit list, @options) }
-  })
-
-  if lists.any(list => list != @sorted) { panic("a list isn't sorted") }
-  time
-}
-
-fn Batch.time_files(self) -> Duration {
-  var folders = @lists.map(list => list.map(name => File { name }))
-  time = timed(() => {
-    for edit files in folders { natural.sort_by(edit files, file => file.name, @options) }
-  })
-
-  if folders.any(files => files.map(file => file.name) != @sorted) { panic("a list isn't sorted") }
-  time
-}
-
-fn Batch.time(self, way: Way) -> Duration {
-  match way {
-    :texts => @time_texts()
-    :files => @time_files()
-  }
-}
-
-fn Batch.seconds_per_text(self, way: Way) -> F64 {
-  @time(way).float_seconds() / F64(@lists.size * @sorted.size)
-}
 
 fn check_cost(shape: Str, short: Batch, long: Batch, way: Way) {
   what = "{short.sorted.size} {way.name} of {shape}: the cost of each against that in {long_size}"
