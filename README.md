@@ -231,14 +231,14 @@ that relate several calls.
 
 ## What's only tested
 - Comparing, matching, and making keys and bounds take time linear in the texts, if a custom fold
-  takes constant time. test/growth.stet checks that a text 1,000 times as long costs at most 50 times
+  takes constant time. test/linear_time.stet checks that a text 1,000 times as long costs at most 50 times
   as much for each byte, even where texts differ only by case or by ignored separators. The tests
   also compare texts of millions of bytes, and make their keys. bench/main.stet, which is run by
   hand, times texts of 100 MB, each of which takes a few seconds at most.
-- A long text doesn't stall `sort`. The same script holds a list 1,000 times as large to that limit.
+- A long text doesn't stall `sort`. test/sort_stalls.stet holds a list 1,000 times as large to that
+  limit. It also checks that a million ignored separators don't stall either sort.
 - With `sort` or `sort_by`, a list of 20 or fewer costs at most twice as much for each text as a
-  list of 21 like texts. test/sort_speed.stet times every such size, in several shapes and orders.
-  It also checks that a million ignored separators don't stall either sort.
+  list of 21 like texts. test/short_list_cost.stet times every such size, in several shapes and orders.
 - `find` looks at a logarithmic number of texts. A test counts at most 18 in a list of 256.
 - The encoding stays the same from one version to the next. tests/key_format.tests pins the keys of
   every character, of counts of digits and zeros, and of short texts under each option.

@@ -1,5 +1,5 @@
-// These texts tie until their ends. Linear work on them takes milliseconds, and quadratic work
-// would run far past the test's time limit.
+// Checks the answers for texts of millions of bytes that tie until their ends. Quadratic work would
+// run far past these tests' time limits, but it's test/linear_time.stet that measures the time.
 import natural { Folding, LeadingZeros, Options }
 import unicode
 import ./helpers { all_options, expect_match }

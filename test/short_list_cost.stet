@@ -1,6 +1,5 @@
 // Checks that a short list costs at most twice as much to sort, for each text, as a longer list of
-// like texts. The two are timed one after the other, so the limit holds on any machine. It also
-// checks that a long run of ignored separators doesn't stall a sort.
+// like texts. The two are timed one after the other, so the limit holds on any machine.
 import natural { Options }
 import unicode
 import ./sort_batch { Batch, Order, Way }
@@ -70,25 +69,9 @@ fn check_every_size(way: Way, options: Options) {
   }
 }
 
-// This takes a few milliseconds, and sorting by direct comparison takes many seconds.
-fn check_long_separators(way: Way) {
-  long = "_".repeat(1_000_000) + "z"
-  numbers = List.filled_by(10_000, i => "{i}")
-  batch = Batch {
-    lists: [[long] + numbers],
-    sorted: numbers + [long],
-    options: Options { separators: :ignored },
-  }
-
-  check_limit("seconds to sort {way.name} past separators", 0.25, tries, () => {
-    batch.time(way).float_seconds()
-  })
-}
-
 fn main() {
   others = Options { folding: :custom(unicode.fold_char), zeros: :ignored, separators: :ignored }
   for way in Way.all {
-    check_long_separators(way)
     check_every_size(way, Options {})
     check_every_size(way, others)
     check_examples(way)
