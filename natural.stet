@@ -65,6 +65,7 @@ pub fn compare(a: Str, b: Str, options: Options = Options {}) -> Comparison {
   start = shared_pieces_size(a, b)
   proof shared_pieces_tie(a, b, start, options)
 
+  // `relate_pieces` in search.stet has a loop like this one, and says why they aren't shared.
   var left = a[start..], right = b[start..], by_zeros = Comparison.same
   loop {
     invariant pieces_order(left, right, options) == pieces_order(a, b, options)

@@ -147,6 +147,11 @@ fn Ends.is_above(self, text: Str, options: Options) -> Bool {
 // all of its pieces and has more, and it's only `after` if some piece is higher.
 type Relation = before | same | continues | after
 
+// This walks two texts as `compare` does, but it doesn't weigh their leading zeros, and it notices
+// when one continues the other. The loops are separate for speed. When they were tried as one
+// function, comparisons and searches took up to a tenth longer, and even with that function
+// inlined, searches took about 3% longer. Both are proved against `pieces_order`, so they can't
+// disagree.
 fn relate_pieces(text: Str, other: Str, options: Options) -> Relation {
   claim (result == :before) == (pieces_order(text, other, options) == :before)
   claim (result == :same) == (pieces_order(text, other, options) == :same)
