@@ -9,9 +9,24 @@ spec fn natural_order(a: [u8], b: [u8], options: Options) -> Comparison {
   decide(pieces_order(a, b, options), tie_break)
 }
 
-// This is what `sort` claims of its list.
 spec fn is_in_order(texts: [Text], options: Options) -> Bool {
-  every i in 1..texts.size { natural_order(texts[i], texts[i - 1], options) != :before }
+  is_in_order_by(texts, text => text, options)
+}
+
+spec fn is_in_order_by<T: Exact>(items: [T], name: fn(T) -> Str, options: Options) -> Bool {
+  every i in 1..items.size {
+    natural_order(name(items[i]), name(items[i - 1]), options) != :before
+  }
+}
+
+// Says whether items with identical names are still in their original order.
+spec fn is_stable<T: Exact>(
+  items: [T],
+  original: [T],
+  name: fn(T) -> Str,
+  options: Options,
+) -> Bool {
+  keeps_ties(items, original, (a, b) => natural_order(name(a), name(b), options) == :before)
 }
 
 spec fn is_match(text: [u8], search: Search, options: Options) -> Bool {

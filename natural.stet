@@ -17,6 +17,7 @@ part proofs/numbers
 part proofs/shared_start
 part proofs/key_order
 part proofs/key_size
+part proofs/sort_order
 part proofs/ranges
 part proofs/bounds
 part proofs/separators

@@ -7,7 +7,7 @@ part of natural
 // Sorts texts in place, holding a key for each while it runs.
 pub fn sort(edit texts: [Text], options: Options = Options {}) {
   claim is_permutation(texts, old texts)
-  claim every i in 1..texts.size { natural_order(texts[i], texts[i - 1], options) != :before }
+  claim is_in_order(texts, options)
   claim terminates
 
   sort_by(edit texts, text => text, options)
@@ -17,11 +17,8 @@ pub fn sort(edit texts: [Text], options: Options = Options {}) {
 // with identical names keep their order. It holds a key for each while it runs.
 pub fn sort_by<T: Any>(edit items: [T], name: pure fn(T) -> Str, options: Options = Options {}) {
   claim is_permutation(items, old items)
-  claim every i in 1..items.size {
-    natural_order(name(items[i]), name(items[i - 1]), options) != :before
-  }
-
-  claim keeps_ties(items, old items, (a, b) => natural_order(name(a), name(b), options) == :before)
+  claim is_in_order_by(items, name, options)
+  claim is_stable(items, old items, name, options)
   claim terminates
 
   proof keys_sort_names(items, name, options)
@@ -40,8 +37,8 @@ const max_short_list = 20
 // since an importer's proofs can't suppose that such a closure returns.
 fn sort_short_list<T: Any>(edit items: [T], name: pure fn(T) -> Str, options: Options) {
   claim is_permutation(items, old items)
-  claim items.sorted((a, b) => natural_order(name(a), name(b), options) == :before)
-  claim keeps_ties(items, old items, (a, b) => natural_order(name(a), name(b), options) == :before)
+  claim is_in_order_by(items, name, options)
+  claim is_stable(items, old items, name, options)
 
   var keys = List<List<u8>>(), at = 0
   keys.reserve(items.size)
@@ -50,16 +47,7 @@ fn sort_short_list<T: Any>(edit items: [T], name: pure fn(T) -> Str, options: Op
     invariant keys.size == done and (done == 0 or 0 <= at < done)
     invariant is_permutation(items, old items)
     invariant is_gathered(items, old items, sources)
-    invariant every i in 0..done {
-      keys[i] == key_bytes(name(items[i]), options) and sources[i] < done
-    }
-
-    invariant every i in done..items.size { sources[i] == i }
-    invariant every j in 0..done {
-      every i in 0..j {
-        keys[i] < keys[j] or (keys[i] == keys[j] and sources[i] < sources[j])
-      }
-    }
+    invariant is_sorted_so_far(items, keys, sources, name, options)
 
     next = key(name(items[done]), options)
     at = place_for(next, keys, at)
@@ -68,13 +56,7 @@ fn sort_short_list<T: Any>(edit items: [T], name: pure fn(T) -> Str, options: Op
     spec sources = sources[..at] + [done] + sources[at..done] + sources[done + 1..]
   }
 
-  proof keys_sort_names(items, name, options)
-  proof keeps_ties_by_indexes(
-    items,
-    old items,
-    sources,
-    (a, b) => natural_order(name(a), name(b), options) == :before,
-  )
+  proof sorted_keys_sort_items(items, old items, keys, sources, name, options)
 }
 
 // Returns where `next` goes among sorted keys, which is after any that equal it. Long keys can be
@@ -89,15 +71,4 @@ fn place_for(next: [u8], keys: [List<u8>], latest: Size) -> Size {
   if keys.is_empty() { return 0 }
   (start, end) = if next < keys[latest] { (0, latest) } else { (latest + 1, keys.size) }
   start + keys[start..end].partition_point(other => other <= next)
-}
-
-proof fn keys_sort_names<T: Exact>(items: [T], name: fn(T) -> Str, options: Options) {
-  claim every a in items {
-    every b in items {
-      natural_order(name(a), name(b), options)
-        == byte_order(key_bytes(name(a), options), key_bytes(name(b), options))
-    }
-  } by {
-    key_bytes_sort(name(a), name(b), options)
-  }
 }
