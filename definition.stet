@@ -132,12 +132,17 @@ spec fn first_char(text: [u8]) -> Char {
 
 spec fn first_value(text: [u8]) -> Int { value_of_digits(text[..digit_count(text)], 10) }
 
+spec fn first_piece_size(text: [u8]) -> Int {
+  require text.size > 0
+
+  if starts_with_digit(text) { digit_count(text) } else { utf8_width(text[0]) }
+}
+
 spec fn after_piece(text: [u8]) -> [u8] {
   require text.size > 0
   claim result.size < text.size
 
-  size = if starts_with_digit(text) { digit_count(text) } else { utf8_width(text[0]) }
-  text[min(size, text.size)..]
+  text[min(first_piece_size(text), text.size)..]
 }
 
 // Ignored separators are only dropped between pieces, so they never join two numbers.

@@ -10,7 +10,7 @@ proof fn separator_adds_no_piece(typed: [u8], plain: [u8], at: Int, options: Opt
   claim pieces_bytes(typed, options) == pieces_bytes(plain, options)
 
   if at > 0 {
-    first = if starts_with_digit(typed) { digit_count(typed) } else { utf8_width(typed[0]) }
+    first = first_piece_size(typed)
     utf8_rest(typed[..at])
     prove digit_count(typed) <= at and digit_count(typed) == digit_count(plain)
     prove zero_count(typed) == zero_count(plain)

@@ -10,16 +10,17 @@ proof fn shared_pieces_tie(a: [u8], b: [u8], size: Int, options: Options) {
   claim zeros_order(a, b, options) == zeros_order(a[size..], b[size..], options)
 
   if size > 0 {
-    first = if starts_with_digit(a) { digit_count(a) } else { utf8_width(a[0]) }
-    first_pieces_match(a, b, size, first)
+    first = first_piece_size(a)
+    first_pieces_match(a, b, size)
     shared_pieces_tie(a[first..], b[first..], size - first, options)
   }
 }
 
-proof fn first_pieces_match(a: [u8], b: [u8], size: Int, first: Int) {
+proof fn first_pieces_match(a: [u8], b: [u8], size: Int) {
   require 0 < size <= min(a.size, b.size), a[..size] == b[..size], is_utf8(a[..size])
   require not '0' <= a[size - 1] <= '9'
-  require first == if starts_with_digit(a) { digit_count(a) } else { utf8_width(a[0]) }
+
+  spec first = first_piece_size(a)
   claim 0 < first <= size and is_utf8(a[first..size])
   claim after_piece(a) == a[first..] and after_piece(b) == b[first..]
   claim a[0] == b[0] and first_char(a) == first_char(b)
@@ -37,7 +38,7 @@ proof fn shared_start_ties(text: [u8], start: [u8], options: Options) {
   claim starts_with_pieces(text, start, options)
 
   if start.size > 0 {
-    first = if starts_with_digit(text) { digit_count(text) } else { utf8_width(text[0]) }
+    first = first_piece_size(text)
     shared_start_ties(text[first..], start[first..], options)
   }
 }
