@@ -102,7 +102,7 @@ pub proof fn text_is_found_by_its_start(text: Str, start: Text, options: Options
   require text.starts_with(start), start.size == 0 or not start[start.size - 1].is_digit()
   claim matches(text, :starts_with(start), options)
 
-  shared_start_ties(text, start, options)
+  first_bytes_are_first_pieces(text, start, options)
 }
 
 // With separators ignored, a text with one more is a spelling of the same text, and every search

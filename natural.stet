@@ -20,6 +20,7 @@ part proofs/key_size
 part proofs/sort_order
 part proofs/ranges
 part proofs/bounds
+part proofs/starts_with
 part proofs/separators
 
 // No text can crash a call, though a custom fold still can.

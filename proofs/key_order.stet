@@ -43,6 +43,14 @@ spec fn first_zeros_bytes(text: [u8], zeros: LeadingZeros) -> [u8] {
   }
 }
 
+// Ranks are the definition's places without the gaps.
+spec fn first_rank(text: [u8], folding: Folding) -> Rank {
+  require text.size > 0
+
+  place = first_place(text, folding)
+  if place < 2 * number_rank - 1 { place / 2 } else { place / 2 + 1 }
+}
+
 spec fn rank_bytes(rank: Rank) -> [u8] {
   claim result.size > 0 and result[0] > 0
 

@@ -47,11 +47,3 @@ proof fn same_size_starts_decide(a: [u8], b: [u8], a_rest: [u8], b_rest: [u8]) {
   require a.size == b.size
   claim byte_order(a + a_rest, b + b_rest) == decide(byte_order(a, b), byte_order(a_rest, b_rest))
 }
-
-// Ranks are the definition's places without the gaps.
-spec fn first_rank(text: [u8], folding: Folding) -> Rank {
-  require text.size > 0
-
-  place = first_place(text, folding)
-  if place < 2 * number_rank - 1 { place / 2 } else { place / 2 + 1 }
-}

@@ -30,15 +30,3 @@ proof fn first_pieces_match(a: [u8], b: [u8], size: Int) {
   prove digit_count(a) < size and digit_count(a) == digit_count(b)
   prove a[..digit_count(a)] == b[..digit_count(b)]
 }
-
-proof fn shared_start_ties(text: [u8], start: [u8], options: Options) {
-  require text.starts_with(start), is_utf8(start)
-  require start.size == 0 or not '0' <= start[start.size - 1] <= '9'
-  decreases start.size
-  claim starts_with_pieces(text, start, options)
-
-  if start.size > 0 {
-    first = first_piece_size(text)
-    shared_start_ties(text[first..], start[first..], options)
-  }
-}
