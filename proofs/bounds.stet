@@ -2,6 +2,15 @@
 
 part of natural
 
+// A high bound ends with one of these marks, where a key's first section ends with 0. search.stet
+// has its own constants for them, so that one slip can't change both the code and its claims.
+
+// It's above that 0, and no rank starts lower, so it falls just above every spelling of a text.
+const to_mark: u8 = 1
+
+// Every rank starts lower, so it falls just above all that starts with a text.
+const through_mark: u8 = 0xff
+
 // The first section of a key, with another byte in place of `end_of_pieces`.
 spec fn marked_bytes(text: [u8], options: Options, mark: u8) -> [u8] {
   decreases text.size
@@ -18,9 +27,9 @@ spec fn low_bytes(search: Search, options: Options) -> [u8] {
 // The high bound, before it's raised to the low one for a backward range.
 spec fn high_bytes(search: Search, options: Options) -> [u8] {
   match search {
-    :any_spelling(text) | :range(_, :to(text)) => marked_bytes(text, options, 1)
-    :starts_with(text) | :range(_, :through(text)) => marked_bytes(text, options, 0xff)
-    :range(_, :open) => [0xff]
+    :any_spelling(text) | :range(_, :to(text)) => marked_bytes(text, options, to_mark)
+    :starts_with(text) | :range(_, :through(text)) => marked_bytes(text, options, through_mark)
+    :range(_, :open) => [through_mark]
   }
 }
 
@@ -49,16 +58,22 @@ proof fn marks_sort(text: [u8], rest: [u8], other: [u8], options: Options) {
   decreases text.size
 
   spec bytes = pieces_bytes(text, options) + rest
-  claim bytes.less(marked_bytes(other, options, 1))
+  claim bytes.less(marked_bytes(other, options, to_mark))
     == (pieces_order(text, other, options) != :after)
-  claim bytes.less(marked_bytes(other, options, 0xff))
+  claim bytes.less(marked_bytes(other, options, through_mark))
     == (pieces_order(text, other, options) != :after or starts_with_pieces(text, other, options))
 
   (x, y) = (after_ignored(text, options), after_ignored(other, options))
   if x.size > 0 and y.size > 0 {
     later = pieces_bytes(after_piece(x), options) + rest
-    first_pieces_sort(x, y, options.folding, later, marked_bytes(after_piece(y), options, 1))
-    first_pieces_sort(x, y, options.folding, later, marked_bytes(after_piece(y), options, 0xff))
+    first_pieces_sort(x, y, options.folding, later, marked_bytes(after_piece(y), options, to_mark))
+    first_pieces_sort(
+      x,
+      y,
+      options.folding,
+      later,
+      marked_bytes(after_piece(y), options, through_mark),
+    )
     marks_sort(after_piece(x), rest, after_piece(y), options)
   }
 }
