@@ -1,50 +1,46 @@
 # natural
-A Stet package that orders text the way people expect, with "page9" before "page10". It compares
-texts directly, or turns them into keys of plain bytes that sort the same way. It also searches a
-sorted list or an index of keys, by spelling, start or range.
+This Stet package orders text the way people expect, with "page9" before "page10". Use it to sort
+file names, part numbers or any other text that has numbers in it. It can also search a sorted list,
+and turn each text into a key of plain bytes that a database will sort in the same order.
 
-Add it with `stet add PATH/TO/THIS/FOLDER text/natural`, and then:
+## Getting started
+Add the package from your project's folder:
+
+```sh
+stet add PATH/TO/THIS/FOLDER text/natural
+```
+
+Then put this in src/main.stet, and run it with `stet run src/main.stet`:
 
 ```stet
-import text/natural { Options }
-import unicode
+import text/natural
 
 fn main() {
   var names: List<Text> = ["page10", "page9", "Page1"]
   natural.sort(edit names)
   Console.print(names.join(" "))  // Page1 page9 page10
-
-  // To fold case beyond ASCII, name a function from Char to Char.
-  options = Options { folding: :custom(unicode.fold_char), zeros: :last }
-  Console.print("{natural.is_before("été 9", "Été 10", options)}")  // true
-
-  // Keys are for storing in an index.
-  Console.print("{natural.key("M8", options) < natural.key("M008", options)}")  // true
 }
 ```
 
-demo/main.stet is a longer example, with a file list and an index of part numbers.
+## The order
+A text is a series of pieces: each run of ASCII digits is one whole number, of any length, and each
+other character is a piece by itself, unless it's an [ignored separator](#ignoring-separators).
+Signs and points are just characters, so "1.5" is before "1.10". Characters are *folded* before
+they're compared, which by default means that A to Z count as a to z.
 
-| Call | What it does |
-|-|-|
-| `compare(a, b, options)` | Returns `:before`, `:same` or `:after`. Chain comparisons with `.then(next)`. |
-| `is_before(a, b, options)` | Returns a Bool. |
-| `sort(edit texts, options)` | Sorts a list of Texts in place. It holds a key for each while it runs. |
-| `sort_by(edit items, name, options)` | Sorts other items in the same way, by the text that `name` gives for each. |
-| `key(text, options)` | Returns a `List<u8>` that sorts as the text does. |
-| `matches(text, search, options)` | Says whether a [search](#searching) finds the text. |
-| `bounds(search, options)` | Returns a `low` and a `high` for searching stored keys. |
-| `find(texts, search, options)` | Returns the `start` and `end` of the matches in a sorted list of Texts. |
+1. The first pieces that differ decide, and a text that runs out is first. Numbers go by value, and
+   characters by folded code point. Numbers fall where ASCII has its digits, between "/" and ":", so
+   "a.txt" is before "a1.txt", which is before "ab.txt".
+2. If all the pieces tie, the first number whose leading zeros differ decides.
+3. If that ties too, the original bytes decide, so "A" is just before "a".
 
-Sort other items with `natural.sort_by(edit files, file => file.name)`. Items with identical names
-keep their order. The name is borrowed, so if you have to build one, store it in the item first.
+The package doesn't know any language's alphabet, so "é" is after "z" unless your fold says
+otherwise. Digits beyond ASCII, such as "９", are ordinary characters. It doesn't normalize Unicode
+either, so "é" differs from "e" with a combining accent, though they look the same.
 
-Passing `is_before` to `sort_with` gives the same order and needs no memory for keys, but each
-comparison reads its numbers whole, and its runs of ignored separators too. So one number with
-millions of digits can stall the sort of a long list, and so can one long run of ignored separators,
-even in a text with no digits. The same goes for sorting with `compare`.
-
-The options can be left out.
+## Options
+Each call takes an `Options` as its last argument. You can leave it out, or any of its fields, to
+get the defaults.
 
 | Option | Value | Effect |
 |-|-|-|
@@ -57,22 +53,49 @@ The options can be left out.
 | `separators` | `:counted` (default) | A space, "-" or "_" is a character like any other. |
 | | `:ignored` | They're [skipped](#ignoring-separators), so "AB-20" is a spelling of "AB20". That skips minus signs too, so leave them counted if your texts have signs. |
 
+To fold case beyond ASCII, name a function from Char to Char:
+
+```stet
+import text/natural { Options }
+import unicode
+
+fn main() {
+  options = Options { folding: :custom(unicode.fold_char), zeros: :last }
+  var names: List<Text> = ["Été 10", "été 09", "été 9"]
+  natural.sort(edit names, options)
+  Console.print(names.join(", "))  // été 9, été 09, Été 10
+}
+```
+
 A custom fold replaces ASCII folding, so one that only maps "É" to "é" leaves "Z" before "a". It's
-never given an ASCII digit, and a digit that it returns is ordinary text.
+never given an ASCII digit, and a digit that it returns is ordinary text, which no sort or search
+takes for a number. It gives one character for one, so it can't make "Straße" tie with "STRASSE".
 
-## The order
-A text is a series of pieces: each run of ASCII digits is one whole number, of any length, and each
-other character is a piece by itself, unless it's an ignored separator. Signs and points are just
-characters, so "1.5" is before "1.10".
+## The calls
+| Call | What it does |
+|-|-|
+| `compare(a, b, options)` | Returns `:before`, `:same` or `:after`. Chain comparisons with `.then(next)`. |
+| `is_before(a, b, options)` | Says whether `a` comes first. |
+| `sort(edit texts, options)` | Sorts a list of Texts in place. It holds a key for each while it runs. |
+| `sort_by(edit items, name, options)` | Sorts other items in the same way, by the text that `name` gives for each. |
+| `key(text, options)` | Returns a [key](#storing-keys), which is a `List<u8>` that sorts as the text does. |
+| `matches(text, search, options)` | Says whether a [search](#searching) finds the text. |
+| `bounds(search, options)` | Returns a `low` and a `high` for searching stored keys. |
+| `find(texts, search, options)` | Returns the `start` and `end` of the matches in a sorted list of Texts. |
 
-1. The first pieces that differ decide, and a text that runs out is first. Numbers go by value, and
-   characters by folded code point. Numbers fall where ASCII has its digits, between "/" and ":", so
-   "a.txt" is before "a1.txt", which is before "ab.txt".
-2. If all the pieces tie, the first number whose leading zeros differ decides.
-3. If that ties too, the original bytes decide, so "A" is just before "a".
+Comparing, matching, and making a key or bounds take time linear in the texts, as long as a custom
+fold takes constant time. A text of 100 MB takes a few seconds at most. Either sort takes n log n
+time in the list's bytes, and a list of 20 or fewer costs at most twice as much for each text as a
+list of 21 like texts.
 
-It doesn't know any language's alphabet, or normalize Unicode, so "é" is after "z" unless your fold
-says otherwise.
+## Sorting other items
+Sort other items with `natural.sort_by(edit files, file => file.name)`. Items with identical names
+keep their order. The name is borrowed, so if you have to build one, store it in the item first.
+
+Passing `is_before` to `sort_with` gives the same order and needs no memory for keys, but each
+comparison reads its numbers whole, and its runs of ignored separators too. So one number with
+millions of digits can stall the sort of a long list, and so can one long run of ignored separators,
+even in a text with no digits. The same goes for sorting with `compare`.
 
 ## Ignoring separators
 People type one part number as "AB-20", "AB 20", "AB_20" or "AB20". With `separators: :ignored`,
@@ -98,7 +121,8 @@ fn main() {
 - **An index has to be made again to use this option,** since it changes the keys. A sorted list has
   to be sorted again too.
 - The separators are just the space, "-" and "_", anywhere in a text and in runs of any length.
-  Points, slashes, tabs and other dashes still count.
+  Points, slashes, tabs and other dashes still count. So do the no-break spaces and hyphens that
+  pasted text may have, unless you replace them first.
 - **A separator still ends a number,** so "AB-9-1" is before "AB-10". "12-34" is a spelling of
   "12 34", but not of "1234".
 - The original bytes still break the last tie, so "AB-20" is before "AB20", and has a key of its
@@ -187,8 +211,12 @@ In an index, look for the key that equals `natural.key(wanted, options)`, since 
 share a key. Either way, "C-0.10uF" is still missed, and "c-0.1uf" is dropped too.
 
 ## Storing keys
-Keys aren't text, and they contain zero bytes, so keep them in a binary column, such as BLOB or
-bytea. Only compare keys that were made with the same options. If a custom fold changes, as
+To have a database sort or search in this order, store `natural.key(text)` beside each text. Keys
+aren't text, and they contain zero bytes, so keep them in a binary column, such as BLOB or bytea.
+Stored keys stay valid in later versions of this package.
+
+Only compare keys that were made with the same options. An `Options` may hold a function, so it
+can't be saved as JSON, and you need your own record of which you used. If a custom fold changes, as
 `unicode.fold_char` may with a new version of Unicode, make the keys again.
 
 Give a key a column of its own. With `zeros: :ignored`, the key of "0" is the start of the key of
@@ -231,18 +259,38 @@ that relate several calls.
 
 ## What's only tested
 - Comparing, matching, and making keys and bounds take time linear in the texts, if a custom fold
-  takes constant time. test/linear_time.stet checks that a text 1,000 times as long costs at most 50 times
-  as much for each byte, even where texts differ only by case or by ignored separators. The tests
-  also compare texts of millions of bytes, and make their keys. bench/main.stet, which is run by
-  hand, times texts of 100 MB, each of which takes a few seconds at most.
-- A long text doesn't stall `sort`. test/sort_stalls.stet holds a list 1,000 times as large to that
-  limit. It also checks that a million ignored separators don't stall either sort.
-- With `sort` or `sort_by`, a list of 20 or fewer costs at most twice as much for each text as a
-  list of 21 like texts. test/short_list_cost.stet times every such size, in several shapes and orders.
-- `find` looks at a logarithmic number of texts. A test counts at most 18 in a list of 256.
-- The encoding stays the same from one version to the next. tests/key_format.tests pins the keys of
-  every character, of counts of digits and zeros, and of short texts under each option.
+  takes constant time.
+- One long number or one long run of ignored separators doesn't stall `sort` or `sort_by`.
+- A short list costs about as much to sort, for each text, as a longer list of like texts.
+- `find` looks at a logarithmic number of texts.
+- A key's bytes stay the same from one version to the next.
 - A custom fold is never given an ignored separator.
 - Leaving out the options gives the defaults above, and `.then(next)` only breaks a tie.
 - definition.stet describes the same order and searches as this page. The tests check `compare`,
   `key` and the searches against examples and a separate, plain model.
+
+## Working on the package
+Run these from this folder. The demo is a longer example, with a file list and an index of parts.
+
+```sh
+stet run demo/main.stet
+```
+
+A change has to pass both of these checks. While you work, a plain `stet test` is quicker.
+
+```sh
+stet prove --thorough
+stet test --thorough --scripts
+```
+
+tests/ has the ordinary tests, which check answers. test/ has the checks of speed, which are scripts
+because they need a real clock, and they only run with `--scripts`.
+
+The benchmark prints the times of large sorts, and of single calls on huge texts. Build it first,
+since `stet run` doesn't optimize. It takes about a minute.
+
+```sh
+stet build bench/main.stet -o tmp/bench && tmp/bench
+```
+
+NOTES.md lists the rules that every change has to keep.
