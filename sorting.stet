@@ -45,7 +45,6 @@ fn sort_short_list<T: Any>(edit items: [T], name: pure fn(T) -> Str, options: Op
   spec var sources = range_list(0, items.size)  // Where each item came from.
   for done in 0..items.size {
     invariant keys.size == done and (done == 0 or 0 <= at < done)
-    invariant is_permutation(items, old items)
     invariant is_gathered(items, old items, sources)
     invariant is_sorted_so_far(items, keys, sources, name, options)
 

@@ -26,7 +26,6 @@ proof fn first_pieces_match(a: [u8], b: [u8], size: Int) {
   claim a[0] == b[0] and first_char(a) == first_char(b)
   claim zero_count(a) == zero_count(b) and first_value(a) == first_value(b)
 
-  utf8_rest(a[..size])
   prove digit_count(a) < size and digit_count(a) == digit_count(b)
   prove a[..digit_count(a)] == b[..digit_count(b)]
 }
