@@ -260,7 +260,8 @@ that relate several calls.
 ## What's only tested
 - Comparing, matching, and making keys and bounds take time linear in the texts, if a custom fold
   takes constant time.
-- One long number or one long run of ignored separators doesn't stall `sort` or `sort_by`.
+- A sort's time grows about in step with its list. One long number or one long run of ignored
+  separators doesn't stall `sort` or `sort_by`.
 - A short list costs about as much to sort, for each text, as a longer list of like texts.
 - `find` looks at a logarithmic number of texts.
 - A key's bytes stay the same from one version to the next.
